@@ -1,0 +1,45 @@
+// A ring that's run by a scheduler and can be scrambled. One seed decides all that happens.
+import random
+import ./ring { Ring }
+import ./rule { Shape }
+import ./scheduler { Policy, Scheduler }
+
+pub type Simulation {
+  pub readonly ring: Ring,
+  pub scheduler: Scheduler,
+  pub readonly moves: Int = 0,  // since the last scramble
+
+  // The scheduler has its own numbers, so a seed gives the same scrambles under every policy.
+  scrambler: random.Rng,
+}
+
+// Starts with every memory scrambled.
+pub fn Simulation.new(shape: Shape, policy: Policy, seed: u64) -> Simulation {
+  var scrambler = random.stream(seed, 0)
+  ring = scrambled_ring(shape, edit scrambler)
+  Simulation { ring, scheduler: Scheduler.new(policy, random.stream(seed, 1)), scrambler }
+}
+
+fn scrambled_ring(shape: Shape, edit rng: random.Rng) -> Ring {
+  var counters = List.filled(shape.clocks, u32(0))
+  for edit counter in counters { counter = u32(rng.below(shape.values)) }
+  Ring.new(shape, counters)
+}
+
+pub fn Simulation.scramble(edit self) {
+  @ring = scrambled_ring(@ring.shape, edit @scrambler)
+  @moves = 0
+}
+
+// Moves one clock.
+pub fn Simulation.step(edit self) {
+  @ring.sing(@scheduler.pick(@ring.singers.size))
+  @moves += 1
+}
+
+// Moves clocks until no more than this many may sing.
+pub fn Simulation.thin_to(edit self, singers: Size) {
+  require singers >= 1
+
+  while @ring.singers.size > singers { @step() }
+}

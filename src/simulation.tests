@@ -1,0 +1,55 @@
+import ./model
+
+type FewClocks = Int where 1 <= it <= 40
+
+fn start(clocks: FewClocks, policy: Policy, seed: u64) -> Simulation {
+  Simulation.new(Shape { clocks, values: clocks + 1 }, policy, seed)
+}
+
+test "a step is one move that the model allows" (clocks: FewClocks, policy: Policy, seed: u64) {
+  var simulation = start(clocks, policy, seed)
+  for move in 1..=50 {
+    before = copy simulation.ring.counters
+    simulation.step()
+    expect simulation.moves == move
+    expect model.singers(before).any(clock => {
+      model.after_move(before, clock, clocks + 1) == simulation.ring.counters
+    })
+  }
+}
+
+test "every scramble settles, and then takes turns" (clocks: FewClocks, policy: Policy, seed: u64) {
+  var simulation = start(clocks, policy, seed)
+  for _ in 0..3 {
+    simulation.thin_to(1)
+    holder = Int(simulation.ring.singers[0])
+    for turn in 0..2 * clocks {
+      expect model.singers(simulation.ring.counters) == [u32((holder + turn) % clocks)]
+      simulation.step()
+    }
+
+    simulation.scramble()
+    expect simulation.moves == 0
+  }
+}
+
+test "a seed gives the same scrambles under every policy" {
+  var one = start(20, :random, 7), other = start(20, :unfair, 7)
+  first = copy one.ring.counters
+  expect other.ring.counters == first and start(20, :random, 8).ring.counters != first
+
+  one.thin_to(1)
+  one.scramble()
+  other.scramble()
+  expect one.ring.counters == other.ring.counters and one.ring.counters != first
+}
+
+test "scrambles reach every state of a small ring" {
+  var simulation = start(3, :random, 1), seen = Set<List<u32>>()
+  for _ in 0..1000 {
+    simulation.scramble()
+    seen.add(simulation.ring.counters)
+  }
+
+  expect seen.size == 4 * 4 * 4
+}
