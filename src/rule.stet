@@ -9,6 +9,12 @@ pub type Values = Int where 2 <= it <= 0xffff_ffff
 pub data Shape { clocks: Clocks, values: Values }
   where values > clocks, "there must be more values than clocks"
 
+pub Shape is Shown {
+  fn text(self) -> Text {
+    "{@clocks.with_noun("clock")} with {@values.with_noun("value")}"
+  }
+}
+
 pub fn may_sing(is_first: Bool, own: u32, predecessor: u32) -> Bool {
   (own == predecessor) == is_first
 }

@@ -1,0 +1,53 @@
+// These tests run the real main on a simulated machine.
+import server/scenarios { CommandResult, run_command }
+
+fn with_tool(scene: fn()) { scenarios.run(main, autostart: false, scene) }
+
+fn refusal(message: Str) -> CommandResult {
+  CommandResult { exit_code: 2, stderr: "cuckoo: {message} (see --help)\n" }
+}
+
+test "settle charts the din" with scenarios {
+  expected = """
+    5 clocks with 6 values, random scheduler, seed 1
+
+              moves   may sing
+                  0          4  ♪♪♪♪
+                  2          2  ♪♪
+                  3          1  ♪
+
+    One bird has the bellows after 3 moves.
+
+    """
+  with_tool(() => {
+    expect run_command("settle -n 5 --seed 1") == CommandResult { stdout: expected }
+  })
+}
+
+test "a long bar is scaled, and the last bird still shows" with scenarios {
+  with_tool(() => {
+    lines =
+      run_command("settle -n 100 -k 4294967295 --seed 1").stdout.lines().map(line => copy line)
+    expect lines[3].ends_with(" 99  {"♪".repeat(40)}")
+    expect lines[4].ends_with(" 66  {"♪".repeat(27)}")
+    expect lines[lines.size - 3].ends_with(" 1  ♪")
+  })
+}
+
+test "the seed that's printed repeats the run" with scenarios {
+  with_tool(() => {
+    first = run_command("settle --scheduler rounds")
+    seed = first.stdout.lines()[0].words().last() else panic("there's no heading")
+    expect first.stdout.starts_with("12 clocks with 13 values, rounds scheduler, seed ")
+    expect run_command("settle --scheduler rounds --seed {seed}") == first
+  })
+}
+
+test "a ring needs a clock, and more values than clocks" with scenarios {
+  with_tool(() => {
+    expect run_command("settle -n 0") == refusal("--clocks must be 1 to 4294967294")
+    expect run_command("settle -n 5 -k 5") == refusal("--values must be more than --clocks")
+    expect run_command("settle -n 5 -k 6").exit_code == 0
+    expect run_command("settle -n 1").stdout.ends_with("after 0 moves.\n")
+  })
+}

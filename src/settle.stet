@@ -1,0 +1,28 @@
+// Runs a scrambled ring at full speed, and charts the din as it thins.
+import ./simulation { Simulation }
+
+const bar_width = 40
+const moves_width = 15
+const singers_width = 11
+
+// Prints a row each time that the din has fallen by a third, so a large ring needs few more rows
+// than a small one.
+pub fn chart(edit run: Simulation, print: fn(Str)) {
+  loudest = run.ring.singers.size
+  print("moves".pad_start(moves_width) + "may sing".pad_start(singers_width))
+  print(row(run, loudest))
+  while not run.ring.is_settled() {
+    run.thin_to(run.ring.singers.size * 2 / 3)
+    print(row(run, loudest))
+  }
+
+  print("")
+  print("One bird has the bellows after {run.moves.with_noun("move")}.")
+}
+
+fn row(run: Simulation, loudest: Size) -> Text {
+  singers = run.ring.singers.size
+  notes = if loudest <= bar_width { singers } else { (singers * bar_width).ceil_div(loudest) }
+  moves_column = run.moves.with_commas().pad_start(moves_width)
+  "{moves_column}{singers.with_commas().pad_start(singers_width)}  {"♪".repeat(notes)}"
+}

@@ -1,0 +1,19 @@
+#!/bin/sh
+# The built program settles large rings in time.
+set -e
+
+settles_within() {
+  seconds=$1
+  shift
+  timeout "$seconds" "$PROGRAM" settle --seed 1 "$@" > chart
+  tail -n 1 chart | grep -q '^One bird has the bellows after'
+}
+
+for scheduler in random rounds unfair; do
+  settles_within 3 --clocks 1000 --scheduler $scheduler
+done
+
+# Each of these takes about a second. If a move searched the ring, they would take many minutes.
+settles_within 30 --clocks 300000 --scheduler random
+settles_within 30 --clocks 15000 --scheduler rounds
+settles_within 30 --clocks 15000 --scheduler unfair
