@@ -1,5 +1,7 @@
 // The command line.
 import cli
+import io
+import ./every_state
 import ./rule { Clocks, Shape, Values }
 import ./scheduler { Policy }
 import ./settle
@@ -7,7 +9,8 @@ import ./simulation { Simulation }
 
 // Simulates a ring of cuckoo clocks that recovers from any scramble of their memories.
 type Command =
-  | settle(RunOptions)  // scramble a ring, run it at full speed and chart the din
+  | settle(RunOptions)   // scramble a ring, run it at full speed and chart the din
+  | check(CheckOptions)  // confirm that a small ring recovers, by trying every state
 
 Command is cli.Cli
 
@@ -21,6 +24,13 @@ data RunOptions {
 RunOptions is cli.Cli {
   clocks as "-n --clocks", values as "-k --values", scheduler as "--scheduler"
 }
+
+data CheckOptions {
+  clocks: Clocks = 6,  // how many clocks are in the ring
+  values: Values?,     // how many values a counter has, if not one more than the clocks
+} where has_enough_values(clocks, values), "--values must be more than --clocks"
+
+CheckOptions is cli.Cli { clocks as "-n --clocks", values as "-k --values" }
 
 // A fresh seed is short enough to copy from a screen.
 const fresh_seeds = 1_000_000
@@ -43,9 +53,32 @@ fn run_settle(options: RunOptions) -> u8 {
   0
 }
 
+fn run_check(options: CheckOptions) -> u8 {
+  shape = shape_of(options.clocks, options.values)
+  report = every_state.try_all(shape) catch e {
+    return match e {
+      every_state.TooManyStates(_) =>
+        io.report(2, "cuckoo: that ring has over a billion states, which is too many to try")
+      every_state.BrokenRule(broken) =>
+        io.report(1, "cuckoo: from {broken.counters}, {broken.flaw.message}")
+    }
+  }
+
+  Console.print("""
+    {shape}: tried every move from all {report.states.with_commas()} states.
+      Some clock can always move.
+      No move lets more birds sing.
+      Every schedule reaches one bird within {report.most_moves.with_noun("move")}.
+      The slowest start is {report.slowest_start}.
+      In all {report.settled_states.with_commas()} states with one bird, the bellows passes to the next clock.
+    """)
+  0
+}
+
 fn main() -> u8 {
   command = cli.read<Command>("cuckoo") catch e { return cli.report(e) }
   match command {
     :settle(options) => run_settle(options)
+    :check(options) => run_check(options)
   }
 }

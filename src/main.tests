@@ -51,3 +51,28 @@ test "a ring needs a clock, and more values than clocks" with scenarios {
     expect run_command("settle -n 1").stdout.ends_with("after 0 moves.\n")
   })
 }
+
+test "check reports on every state" with scenarios {
+  expected = """
+    4 clocks with 5 values: tried every move from all 625 states.
+      Some clock can always move.
+      No move lets more birds sing.
+      Every schedule reaches one bird within 13 moves.
+      The slowest start is [0, 2, 1, 0].
+      In all 65 states with one bird, the bellows passes to the next clock.
+
+    """
+  with_tool(() => {
+    expect run_command("check -n 4") == CommandResult { stdout: expected }
+  })
+}
+
+test "check refuses too few values and too many states" with scenarios {
+  with_tool(() => {
+    expect run_command("check -n 5 -k 5") == refusal("--values must be more than --clocks")
+    expect run_command("check -n 10") == CommandResult {
+      exit_code: 2,
+      stderr: "cuckoo: that ring has over a billion states, which is too many to try\n",
+    }
+  })
+}
