@@ -31,6 +31,23 @@ pub fn Simulation.scramble(edit self) {
   @moves = 0
 }
 
+// Scrambles one clock's memory. Its counter always changes.
+pub fn Simulation.scramble_one(edit self, clock: Size) {
+  require clock < @ring.shape.clocks
+
+  @turn_counter(clock, 1 + @scrambler.below(@ring.shape.values - 1))
+}
+
+// Turns one clock's counter forward or back by hand, which counts as a scramble.
+pub fn Simulation.turn_counter(edit self, clock: Size, amount: Int) {
+  require clock < @ring.shape.clocks
+
+  var counters = @ring.counters
+  counters[clock] = u32((counters[clock] + amount).floor_mod(@ring.shape.values))
+  @ring = Ring.new(@ring.shape, counters)
+  @moves = 0
+}
+
 // Moves one clock.
 pub fn Simulation.step(edit self) {
   @ring.sing(@scheduler.pick(@ring.singers.size))

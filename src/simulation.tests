@@ -53,3 +53,26 @@ test "scrambles reach every state of a small ring" {
 
   expect seen.size == 4 * 4 * 4
 }
+
+test "scrambling one clock changes it and no other" (clocks: FewClocks, pick: u8, seed: u64) {
+  var simulation = start(clocks, :random, seed)
+  simulation.thin_to(1)
+  before = copy simulation.ring.counters
+  simulation.scramble_one(pick % clocks)
+
+  after = simulation.ring.counters
+  for clock in 0..clocks {
+    expect (after[clock] != before[clock]) == (clock == pick % clocks)
+  }
+
+  expect simulation.ring.singers == model.singers(after) and simulation.moves == 0
+}
+
+test "a counter turns round in both directions" {
+  var simulation = start(3, :random, 1)
+  simulation.turn_counter(1, -Int(simulation.ring.counters[1]))
+  simulation.turn_counter(1, -1)
+  expect simulation.ring.counters[1] == 3
+  simulation.turn_counter(1, 1)
+  expect simulation.ring.counters[1] == 0
+}

@@ -1,0 +1,119 @@
+// A simulation as it's watched: its pace, the clock that the user has chosen and the din so far.
+// This module knows nothing about the screen.
+import ./rule
+import ./simulation { Simulation }
+
+pub const tick = 40ms
+
+// The songs that a bird sings in a second while it may. A token goes once round the ring in about
+// the time that the din takes to thin, so one pace suits both.
+type Pace = Int where 1 <= it <= max_pace
+
+const max_pace = 1_000_000
+const seconds_per_lap = 5
+
+// A huge ring falls behind its pace rather than making the keys wait.
+const max_moves_per_tick = 1_000_000
+
+const ticks_per_sample = 4
+const max_samples = 1000  // more than a terminal has columns
+
+pub type App {
+  pub readonly run: Simulation,
+  pub readonly pace: Pace,
+  pub readonly is_paused: Bool = false,
+  pub readonly chosen: Size = 0,
+
+  // How many moves the ring took to recover from the last scramble, once it has.
+  pub readonly recovered_after: Int? = none,
+
+  // How many birds could sing, at each sample.
+  pub readonly din: List<Size> = [],
+
+  singers_at_scramble: Size = 1,
+  songs_due: F64 = 0.0,  // from each bird
+  ticks: Int = 0,
+}
+
+pub fn App.new(take run: Simulation) -> App {
+  pace = min(run.ring.shape.clocks.ceil_div(seconds_per_lap), max_pace)
+  var app = App { run, pace }
+  app.start_recovery()
+  app
+}
+
+// Lets one tick of time pass. Clocks still move one at a time, but more birds make more moves.
+pub fn App.advance(edit self) {
+  if @is_paused { return }
+
+  @songs_due += F64(@pace) * tick.float_seconds()
+  for _ in 0..max_moves_per_tick {
+    share = 1.0 / F64(@crowd())
+    if @songs_due < share { break }
+    @songs_due -= share
+    @move()
+  }
+
+  // What didn't fit in this tick is dropped, or it would keep the ring racing after a slowdown.
+  @songs_due = min(@songs_due, 1.0)
+  @ticks += 1
+  if @ticks % ticks_per_sample == 0 { @sample_din() }
+}
+
+// How many birds' songs the scheduler hands out. The unfair one walks the tokens round one by one,
+// and the last few would take most of the time if it slowed down as the din thins.
+fn App.crowd(self) -> Size {
+  singers = @run.ring.singers.size
+  is_hurried = @run.scheduler.policy is :unfair and singers > 1
+  if is_hurried { max(singers, @singers_at_scramble / 2) } else { singers }
+}
+
+// Pauses, and moves one clock.
+pub fn App.step(edit self) {
+  @is_paused = true
+  @move()
+  @sample_din()
+}
+
+pub fn App.toggle_pause(edit self) { @is_paused = not @is_paused }
+pub fn App.speed_up(edit self) { @pace = min(@pace * 2, max_pace) }
+pub fn App.slow_down(edit self) { @pace = @pace.ceil_div(2) }
+pub fn App.switch_scheduler(edit self) { @run.scheduler.switch_policy() }
+
+pub fn App.choose_next(edit self) { @chosen = rule.next_clock(@chosen, @run.ring.shape.clocks) }
+
+pub fn App.choose_previous(edit self) {
+  @chosen = rule.previous_clock(@chosen, @run.ring.shape.clocks)
+}
+
+pub fn App.scramble(edit self) {
+  @run.scramble()
+  @start_recovery()
+}
+
+pub fn App.scramble_chosen(edit self) {
+  @run.scramble_one(@chosen)
+  @start_recovery()
+}
+
+pub fn App.turn_chosen(edit self, amount: Int) {
+  @run.turn_counter(@chosen, amount)
+  @start_recovery()
+}
+
+fn App.start_recovery(edit self) {
+  @recovered_after = if @run.ring.is_settled() { 0 } else { none }
+  @singers_at_scramble = @run.ring.singers.size
+  @songs_due = 0.0
+  @sample_din()
+}
+
+fn App.move(edit self) {
+  @run.step()
+  if @recovered_after is none and @run.ring.is_settled() { @recovered_after = @run.moves }
+}
+
+fn App.sample_din(edit self) {
+  if @din.size == max_samples { _ = @din.remove(0) }
+  @din.push(@run.ring.singers.size)
+}

@@ -1,0 +1,88 @@
+import ./model
+import ./scheduler { Policy }
+
+fn start(clocks: rule.Clocks, policy: Policy = :random) -> App {
+  App.new(Simulation.new(rule.Shape { clocks, values: clocks + 1 }, policy, 1))
+}
+
+fn App.wait(edit self, time: Duration) {
+  for _ in 0..time.ms() / tick.ms() { @advance() }
+}
+
+test "a thousand clocks are seen to thin out, and settle within seconds" {
+  var app = start(1000, each(Policy.all))
+  app.wait(3s)
+  expect app.recovered_after is none
+  app.wait(3s)
+  expect app.recovered_after is not none
+  expect app.din.reversed().is_sorted() and app.din[0] > 990 and app.din.last() == 1
+}
+
+test "the count of moves stops at the move that settled the ring" {
+  var app = start(100), twin = start(100).run
+  app.wait(20s)
+  twin.thin_to(1)
+  expect app.recovered_after == twin.moves and app.run.moves > twin.moves
+}
+
+test "a lone bird sings at the pace" {
+  var app = start(1)
+  for _ in 0..3 { app.speed_up() }
+  app.wait(10s + tick)
+  expect app.pace == 8 and app.run.moves == 80
+}
+
+test "the pace stays in its range" {
+  var app = start(12)
+  for _ in 0..30 { app.speed_up() }
+  expect app.pace == max_pace
+  for _ in 0..30 { app.slow_down() }
+  expect app.pace == 1
+}
+
+test "a tick's work is limited, and the rest isn't owed" {
+  var app = start(2000, :rounds)
+  for _ in 0..30 { app.speed_up() }
+  app.advance()
+  expect app.run.moves == max_moves_per_tick and app.songs_due <= 1.0
+}
+
+test "a step pauses, and nothing else moves until the pause ends" {
+  var app = start(12)
+  app.step()
+  app.wait(1s)
+  expect app.is_paused and app.run.moves == 1
+  app.toggle_pause()
+  app.wait(1s)
+  expect app.run.moves > 1
+}
+
+test "old samples are dropped" {
+  var app = start(12)
+  for _ in 0..max_samples + 5 { app.step() }
+  expect app.din.size == max_samples and app.din.last() == 1
+}
+
+type Action = wait | step | scramble | scramble_chosen | turn(i8) | next | previous | switch
+type FewClocks = Int where 1 <= it <= 8
+
+test "recovery is reported just when one bird may sing" (clocks: FewClocks, actions: List<Action>) {
+  var app = start(clocks)
+  for action in actions {
+    match action {
+      :wait => app.wait(1s)
+      :step => {
+        app.step()
+        app.toggle_pause()
+      }
+      :scramble => app.scramble()
+      :scramble_chosen => app.scramble_chosen()
+      :turn(amount) => app.turn_chosen(amount)
+      :next => app.choose_next()
+      :previous => app.choose_previous()
+      :switch => app.switch_scheduler()
+    }
+
+    expect (app.recovered_after is not none) == (model.singers(app.run.ring.counters).size == 1)
+  }
+}
