@@ -1,14 +1,20 @@
 // The command line.
 import cli
 import io
+import screen_io { ScreenIo }
+import terminal
+import extra/term_ui as ui
+import ./app { App }
 import ./every_state
 import ./rule { Clocks, Shape, Values }
 import ./scheduler { Policy }
 import ./settle
 import ./simulation { Simulation }
+import ./view
 
 // Simulates a ring of cuckoo clocks that recovers from any scramble of their memories.
 type Command =
+  | watch(RunOptions)    // watch the birds, and scramble them from the keyboard
   | settle(RunOptions)   // scramble a ring, run it at full speed and chart the din
   | check(CheckOptions)  // confirm that a small ring recovers, by trying every state
 
@@ -35,6 +41,9 @@ CheckOptions is cli.Cli { clocks as "-n --clocks", values as "-k --values" }
 // A fresh seed is short enough to copy from a screen.
 const fresh_seeds = 1_000_000
 
+// How long the screen has to close after a signal such as SIGTERM.
+const time_to_stop = 5s
+
 fn has_enough_values(clocks: Clocks, values: Values?) -> Bool {
   values is not some(count) or count > clocks
 }
@@ -43,9 +52,34 @@ fn shape_of(clocks: Clocks, values: Values?) -> Shape {
   Shape { clocks, values: values else (clocks + 1) }
 }
 
+fn RunOptions.choose_seed(self) -> u64 { @seed else u64(Random.below(fresh_seeds)) }
+
+fn run_watch(options: RunOptions) -> u8 {
+  shape = shape_of(options.clocks, options.values)
+  seed = options.choose_seed()
+  var state = App.new(Simulation.new(shape, options.scheduler, seed))
+  (ending, received) = terminal.full_screen(time_to_stop, screen => with ScreenIo = screen.io() {
+    ui.run(
+      edit state,
+      ui.Options { uses_mouse: false },
+      (edit draft, edit provider) => with ui.View = edit provider { view.show(edit draft, seed) },
+    )
+  }) catch e {
+    return io.report(1, "cuckoo: can't use the terminal: {e} (settle doesn't need one)")
+  }
+
+  // This takes effect when main returns.
+  if received is some(signal) { Signals.exit_with_signal(signal) }
+
+  match ending {
+    :quit => 0
+    :interrupted => 130  // as a shell reports Ctrl-C
+  }
+}
+
 fn run_settle(options: RunOptions) -> u8 {
   shape = shape_of(options.clocks, options.values)
-  seed = options.seed else u64(Random.below(fresh_seeds))
+  seed = options.choose_seed()
   Console.print("{shape}, {options.scheduler.name} scheduler, seed {seed}\n")
 
   var run = Simulation.new(shape, options.scheduler, seed)
@@ -78,6 +112,7 @@ fn run_check(options: CheckOptions) -> u8 {
 fn main() -> u8 {
   command = cli.read<Command>("cuckoo") catch e { return cli.report(e) }
   match command {
+    :watch(options) => run_watch(options)
     :settle(options) => run_settle(options)
     :check(options) => run_check(options)
   }

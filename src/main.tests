@@ -1,5 +1,6 @@
 // These tests run the real main on a simulated machine.
-import server/scenarios { CommandResult, run_command }
+import extra/tui
+import server/scenarios { CommandResult, HostProcess, becomes_true, run_command, start_command }
 
 fn with_tool(scene: fn()) { scenarios.run(main, autostart: false, scene) }
 
@@ -74,5 +75,36 @@ test "check refuses too few values and too many states" with scenarios {
       exit_code: 2,
       stderr: "cuckoo: that ring has over a billion states, which is too many to try\n",
     }
+  })
+}
+
+fn screen(process: HostProcess) -> Text {
+  var pane = tui.Pane.new(80, 24, 0)
+  _ = pane.push(process.terminal_output().bytes)
+  pane.frame(0).text()
+}
+
+test "watch settles as settle does with that seed, and q quits" with scenarios {
+  with_tool(() => {
+    process = start_command("watch -n 5 --seed 1", has_terminal: true)
+    expect becomes_true(10s, () => screen(process).contains("Settled after 3 moves."))
+    process.type_text("q")
+    expect process.wait_for_exit(1s) == 0
+  })
+}
+
+test "Ctrl-C isn't a success" with scenarios {
+  with_tool(() => {
+    process = start_command("watch", has_terminal: true)
+    expect becomes_true(1s, () => screen(process).contains("12 clocks"))
+    process.type_text("\x03")
+    expect process.wait_for_exit(1s) == 130
+  })
+}
+
+test "watch says so if there's no terminal" with scenarios {
+  with_tool(() => {
+    result = run_command("watch")
+    expect result.exit_code == 1 and result.stderr.starts_with("cuckoo: can't use the terminal")
   })
 }

@@ -2,11 +2,10 @@
 // list of singers, so it can't move a clock that the rule doesn't allow.
 import random
 
-pub table Policy | summary: Str {
-  random         | "any bird may be next"
-  rounds         | "goes round the waiting birds"
-  unfair         | "favors one token while it lasts"
-}
+pub type Policy =
+  | random  // Any bird may be next.
+  | rounds  // It goes round the birds that are waiting.
+  | unfair  // It favors one token for as long as that lasts.
 
 pub type Scheduler { pub readonly policy: Policy, rng: random.Rng, last_slot: Size = 0 }
 

@@ -1,0 +1,62 @@
+// What the screen shows, and what each key does.
+import extra/term_ui as ui
+import extra/tui { Style }
+import ./app { App }
+import ./picture
+
+const keys = [
+  "s scramble all   ←→ choose a clock   x scramble it   ↑↓ turn its counter",
+  "space pause   n one move   +- speed   tab scheduler   q quit",
+]
+
+// This runs several times for each event, so the state changes only inside a handler.
+pub fn show(edit state: App, seed: u64) {
+  ring = state.run.ring
+  ui.row(gap: 2, () => {
+    ui.label("{ring.shape}, seed {seed}", style: Style { bold: true })
+    ui.spacer()
+    speed = if state.is_paused { "paused" } else { "speed {state.pace.with_commas()}" }
+    ui.label("{state.run.scheduler.policy.name} scheduler, {speed}")
+  })
+
+  ui.canvas((edit frame) => picture.draw(edit frame, ring, state.chosen, state.run.moves))
+
+  mood = Style { color: if ring.is_settled() { :green } else { :red }, bold: true }
+  ui.row(gap: 2, () => {
+    ui.label(status(state), style: mood)
+    ui.spacer()
+    ui.label("clock {state.chosen + 1} holds {ring.counters[state.chosen]}")
+  })
+
+  ui.sparkline(state.din, max_value: ring.shape.clocks, height: :fixed(2))
+  for line in keys { ui.label(line, style: Style { dim: true }) }
+
+  handle_events(edit state)
+}
+
+fn status(state: App) -> Text {
+  ring = state.run.ring
+  if state.recovered_after is some(moves) {
+    "Settled after {moves.with_noun("move")}. Bird {ring.singers[0] + 1} has the bellows."
+  } else {
+    "{ring.singers.size.with_commas()} birds may sing, after {state.run.moves.with_noun("move")}."
+  }
+}
+
+fn handle_events(edit state: App) {
+  if not state.is_paused and ui.every("tick", app.tick) { state.advance() }
+
+  if ui.is_pressed(:char('s')) { state.scramble() }
+  if ui.is_pressed(:char('x')) { state.scramble_chosen() }
+  if ui.is_pressed(:right) { state.choose_next() }
+  if ui.is_pressed(:left) { state.choose_previous() }
+  if ui.is_pressed(:up) { state.turn_chosen(1) }
+  if ui.is_pressed(:down) { state.turn_chosen(-1) }
+
+  if ui.is_pressed(:char(' ')) { state.toggle_pause() }
+  if ui.is_pressed(:char('n')) { state.step() }
+  if ui.is_pressed(:char('+')) or ui.is_pressed(:char('=')) { state.speed_up() }
+  if ui.is_pressed(:char('-')) { state.slow_down() }
+  if ui.is_pressed(:tab) { state.switch_scheduler() }
+  if ui.is_pressed(:char('q')) { ui.quit() }
+}
