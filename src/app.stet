@@ -12,6 +12,9 @@ type Pace = Int where 1 <= it <= max_pace
 const max_pace = 1_000_000
 const seconds_per_lap = 5
 
+// A ring this small starts at the slowest pace, so that a class can follow each move.
+const small_ring = 16
+
 // A huge ring falls behind its pace rather than making the keys wait.
 const max_moves_per_tick = 1_000_000
 
@@ -36,7 +39,8 @@ pub type App {
 }
 
 pub fn App.new(take run: Simulation) -> App {
-  pace = min(run.ring.shape.clocks.ceil_div(seconds_per_lap), max_pace)
+  clocks = run.ring.shape.clocks
+  pace = if clocks <= small_ring { 1 } else { min(clocks / seconds_per_lap, max_pace) }
   var app = App { run, pace }
   app.start_recovery()
   app

@@ -4,7 +4,8 @@ import math { tau }
 pub data Point { column: Int, row: Int }
 pub data Extent { columns: Size, rows: Size }
 
-// A cell of the screen that stands for the clocks `from..to`.
+// A cell of the screen that holds the clocks `from..to`. If that's none, it's just room before
+// `from`.
 pub data Cell { at: Point, from: Size, to: Size }
 
 // A terminal's cell is about twice as tall as it's wide, so this allows an oval of two to one.
@@ -44,8 +45,8 @@ fn overlaps(a: Point, b: Point, each: Extent) -> Bool {
   (a.column - b.column).abs() < each.columns and (a.row - b.row).abs() < each.rows
 }
 
-// Shares out a thick oval among the clocks, in order. A clock may get several cells, or a cell
-// several clocks, but no clock is left out.
+// Shares out a thick oval among the clocks, in order. Each clock is in exactly one cell, so one
+// bird never looks like several.
 pub fn band(clocks: Size, screen: Extent) -> List<Cell> {
   half_height = F64(screen.rows) / 2.0
   half_width = min(F64(screen.columns) / 2.0, half_height * max_columns_per_row)
@@ -64,7 +65,7 @@ pub fn band(clocks: Size, screen: Extent) -> List<Cell> {
   points.sort_by(point => point.0)
   List.filled_by(points.size, index => {
     from = index * clocks / points.size
-    Cell { at: points[index].1, from, to: max((index + 1) * clocks / points.size, from + 1) }
+    Cell { at: points[index].1, from, to: (index + 1) * clocks / points.size }
   })
 }
 
@@ -84,6 +85,7 @@ pub fn line(from: Point, to: Point) -> List<Point> {
   points
 }
 
+// The nudge makes a half round the same way on both sides of the oval, despite the sine's error.
 fn nearest(position: F64) -> Int {
-  position.round().to_int() else panic("a place on the screen is a small number")
+  (position + 1e-9).round().to_int() else panic("a place on the screen is a small number")
 }

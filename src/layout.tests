@@ -12,6 +12,11 @@ test "clocks go clockwise from the top" {
   ]
 }
 
+test "opposite sides are level" {
+  placed = corners(12, house, Extent { columns: 80, rows: 18 }) else panic("they don't fit")
+  for clock in 1..12 { expect placed[clock].row == placed[12 - clock].row }
+}
+
 test "a dozen houses fit an ordinary terminal, and forty don't" {
   expect corners(12, house, Extent { columns: 80, rows: 17 }) is not none
   expect corners(40, house, Extent { columns: 80, rows: 17 }) is none
@@ -32,11 +37,11 @@ test "placed clocks are on the screen, and share no cell" (
   }
 }
 
-test "a band has every clock, in order" (clocks: SomeClocks, columns: Side, rows: Side) {
+test "a band has every clock once, in order" (clocks: SomeClocks, columns: Side, rows: Side) {
   cells = band(clocks, Extent { columns, rows })
   var covered = 0
   for cell in cells {
-    expect covered - 1 <= cell.from <= covered and cell.from < cell.to
+    expect cell.from == covered and cell.from <= cell.to and cell.from < clocks
     expect 0 <= cell.at.column < columns and 0 <= cell.at.row < rows
     covered = cell.to
   }

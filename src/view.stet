@@ -28,10 +28,20 @@ pub fn show(edit state: App, seed: u64) {
     ui.label("clock {state.chosen + 1} holds {ring.counters[state.chosen]}")
   })
 
-  ui.sparkline(state.din, max_value: ring.shape.clocks, height: :fixed(2))
+  ui.row(gap: 1, () => {
+    ui.label("din", style: Style { dim: true })
+    levels = state.din.map(singers => loudness(singers))
+    ui.sparkline(levels, max_value: loudness(ring.shape.clocks), height: :fixed(2))
+  })
+
   for line in keys { ui.label(line, style: Style { dim: true }) }
 
   handle_events(edit state)
+}
+
+// The chart is logarithmic, as hearing is, so the last few birds of a thousand still show.
+fn loudness(singers: Size) -> Size {
+  (100.0 * F64(1 + singers).ln()).to_int() else panic("a logarithm is a small number")
 }
 
 fn status(state: App) -> Text {

@@ -36,7 +36,7 @@ test "the din thins to one bird, and a scramble brings it back" {
 }
 
 test "the screen shows each bird that may sing, and says settled only of one" {
-  var terminal = open(each(1, 2, 12, 30))
+  var terminal = open(each(1, 2, 12, 30, 100))
   for _ in 0..150 {
     screen = terminal.press("n")
     singers = model.singers(terminal.counters())
