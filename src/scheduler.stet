@@ -19,6 +19,7 @@ pub fn Scheduler.switch_policy(edit self) {
 // `unfair` both move a token before the one behind it. That keeps tokens apart, and the din long.
 pub fn Scheduler.pick(edit self, singers: Size) -> Size {
   require singers >= 1
+  claim result < singers
 
   @last_slot = match @policy {
     :random => @rng.below(singers)

@@ -1,8 +1,10 @@
 // A ring that's run by a scheduler and can be scrambled. One seed decides all that happens.
 import random
+import ./recovery { is_on_time, most_moves }
 import ./ring { Ring }
 import ./rule { Shape }
 import ./scheduler { Policy, Scheduler }
+import ./tokens
 
 pub type Simulation {
   pub readonly ring: Ring,
@@ -12,11 +14,15 @@ pub type Simulation {
   // The scheduler has its own numbers, so a seed gives the same scrambles under every policy.
   scrambler: random.Rng,
 }
+  // Whatever the scramble and the scheduler, the din is over within `most_moves`.
+  claim if @moves >= most_moves(@ring.shape.clocks) { @ring.singers.size == 1 }
+  claim is_on_time(@ring.counters, @ring.shape.values, @moves)
 
 // Starts with every memory scrambled.
 pub fn Simulation.new(shape: Shape, policy: Policy, seed: u64) -> Simulation {
   var scrambler = random.stream(seed, 0)
   ring = scrambled_ring(shape, edit scrambler)
+  proof recovery.moves_left_is_bounded(ring.counters, ring.shape.values)
   Simulation { ring, scheduler: Scheduler.new(policy, random.stream(seed, 1)), scrambler }
 }
 
@@ -29,6 +35,7 @@ fn scrambled_ring(shape: Shape, edit rng: random.Rng) -> Ring {
 pub fn Simulation.scramble(edit self) {
   @ring = scrambled_ring(@ring.shape, edit @scrambler)
   @moves = 0
+  proof recovery.moves_left_is_bounded(@ring.counters, @ring.shape.values)
 }
 
 // Scrambles one clock's memory. Its counter always changes.
@@ -46,17 +53,36 @@ pub fn Simulation.turn_counter(edit self, clock: Size, amount: Int) {
   counters[clock] = u32((counters[clock] + amount).floor_mod(@ring.shape.values))
   @ring = Ring.new(@ring.shape, counters)
   @moves = 0
+  proof recovery.moves_left_is_bounded(@ring.counters, @ring.shape.values)
 }
 
 // Moves one clock.
 pub fn Simulation.step(edit self) {
-  @ring.sing(@scheduler.pick(@ring.singers.size))
+  claim @moves == old @moves + 1 and @ring.shape == old @ring.shape
+  claim any clock in old @ring.singers {
+    tokens.is_move(old @ring.counters, @ring.counters, clock, @ring.shape.values)
+  }
+
+  claim @ring.singers.size <= old @ring.singers.size
+
+  slot = @scheduler.pick(@ring.singers.size)
+  spec clock = @ring.singers[slot]
+  @ring.sing(slot)
+  proof recovery.stays_on_time(
+    old @ring.counters,
+    @ring.counters,
+    clock,
+    @ring.shape.values,
+    @moves,
+  )
+  proof recovery.moves_left_is_bounded(@ring.counters, @ring.shape.values)
   @moves += 1
 }
 
 // Moves clocks until no more than this many may sing.
 pub fn Simulation.thin_to(edit self, singers: Size) {
   require singers >= 1
+  claim @ring.singers.size <= singers
 
   while @ring.singers.size > singers { @step() }
 }
