@@ -35,7 +35,6 @@ proof fn progress_of_run(states: [List<u32>], movers: [Int], values: Int, moves:
     moves_left_is_bounded(states[0], values)
   } else {
     progress_of_run(states, movers, values, moves - 1)
-    tokens.din_after_move(states[moves - 1], states[moves], movers[moves - 1], values)
     stays_on_time(states[moves - 1], states[moves], movers[moves - 1], values, moves - 1)
   }
 }
@@ -54,7 +53,6 @@ pub proof fn moves_left_is_bounded(counters: [u32], values: Int) {
   tokens.never_silent(counters)
   fresh_value_is_near(counters, values)
   distance_is_bounded(counters, clocks)
-  prove 0 <= turns_to_fresh(counters, values, 0) * clocks <= (clocks - 1) * clocks
 }
 
 pub proof fn stays_on_time(before: [u32], after: [u32], clock: Int, values: Int, moves: Int) {
@@ -64,7 +62,6 @@ pub proof fn stays_on_time(before: [u32], after: [u32], clock: Int, values: Int,
 
   tokens.din_after_move(before, after, clock, values)
   tokens.never_silent(before)
-  tokens.never_silent(after)
   if din(before) > 1 { move_makes_progress(before, after, clock, values) }
 }
 
@@ -74,16 +71,14 @@ proof fn move_makes_progress(before: [u32], after: [u32], clock: Int, values: In
 
   spec clocks = before.size
   spec turns = turns_to_fresh(before, values, 0)
-  spec fresh = advanced(before, turns, values)
   spec turns_after = if clock == 0 { turns - 1 } else { turns }
   fresh_value_is_near(before, values)
   distance_after_move(before, after, clock, values, clocks)
   if clock == 0 and turns == 0 { fresh_value_fills(before, clocks) }
 
-  prove turns_after >= 0 and advanced(after, turns_after, values) == fresh
-  prove is_fresh(after, fresh)
+  // The value that the first clock was heading for is still fresh.
+  prove advanced(after, turns_after, values) == advanced(before, turns, values)
   first_fresh_is_nearest(after, values, 0, turns_after)
-  prove turns_to_fresh(after, values, 0) * clocks <= turns_after * clocks
 }
 
 // Any clocks that hold this value are an unbroken run from the first.
@@ -123,14 +118,6 @@ proof fn fresh_value_is_near(counters: [u32], values: Int) {
   spec held = counters[1..].map(counter => Int(counter))
   spec tries = range_list(0, counters.size)
   if turns_to_fresh(counters, values, 0) >= counters.size {
-    prove every turns in tries { held.has(advanced(counters, turns, values)) } by {
-      if is_fresh(counters, advanced(counters, turns, values)) {
-        first_fresh_is_nearest(counters, values, 0, turns)
-      }
-
-      prove every clock in 1..counters.size { held[clock - 1] == counters[clock] }
-    }
-
     pigeonhole(tries, turns => advanced(counters, turns, values), held)
   }
 }

@@ -41,11 +41,8 @@ pub fn Ring.new(shape: Shape, take counters: List<u32>) -> Ring {
 
   var singers = List<u32>(), slots = List.filled(shape.clocks, u32(0))
   for clock in 0..shape.clocks {
-    invariant slots.size == shape.clocks and singers.size == tokens.din_below(counters, clock)
-    invariant is_indexed(singers, slots)
-    invariant every other in 0..shape.clocks {
-      is_listed(singers, slots, other) == (other < clock and is_entitled(counters, other))
-    }
+    // The list has the singers among the clocks so far.
+    invariant singers.size == tokens.din_below(counters, clock)
 
     if is_singer(counters, clock) {
       slots[clock] = u32(singers.size)

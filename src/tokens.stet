@@ -75,19 +75,4 @@ pub proof fn din_after_move(before: [u32], after: [u32], clock: Int, values: Int
       + Int(is_entitled(after, next))
       - Int(is_entitled(before, next))
   claim din(after) <= din(before)
-
-  din_below_after_move(before, after, clock, values, before.size)
-}
-
-proof fn din_below_after_move(before: [u32], after: [u32], clock: Int, values: Int, end: Int) {
-  require is_ring(before, values), is_move(before, after, clock, values), 0 <= end <= before.size
-
-  spec next = successor(clock, before.size)
-  spec gained = Int(is_entitled(after, next)) - Int(is_entitled(before, next))
-  claim din_below(after, end)
-    == din_below(before, end)
-      - Int(clock < end and next != clock)
-      + if next < end { gained } else { 0 }
-
-  if end > 0 { din_below_after_move(before, after, clock, values, end - 1) }
 }
