@@ -11,3 +11,14 @@
 5. From then on exactly one bird has the bellows, and each takes its turn in order.
 6. A move takes the same work in a ring of any size, so a thousand clocks settle within seconds.
 7. The ring that I'm shown is the real one: it's never called settled while two birds may sing.
+
+## Other rules
+- A ring may have just one clock, which is its own predecessor. Counters have 32 bits, which limits the clocks and the values to about four billion. A ring takes 12 bytes a clock, and `watch` keeps a few copies.
+- Every run starts scrambled. With the same seed and options, `watch` makes the same moves as `settle` until the user scrambles or switches the scheduler.
+- Clocks are numbered from 1 on the screen, and counters run from 0.
+- Turning a counter by hand counts as a scramble, so the count of moves starts again. Scrambling one clock always changes its counter.
+- The speed in `watch` is how often each entitled bird sings in a second, from 1 to a million, so a loud ring makes more moves than a quiet one. `unfair` is hurried while the ring is unsettled. At most a million moves are made for each frame.
+- `watch` draws houses if they fit, then bare counters, and then a band. In a band, one ♪ may stand for several birds, and `+` is the chosen clock. There are 16 colors, so different counters can share one. Its chart of the din is logarithmic.
+- `settle` prints a row each time that the din has fallen by a third.
+- `check` refuses a ring with more than a billion states.
+- The exit code is 2 for a bad command line or a ring that's too large to check, 1 if `watch` has no terminal or `check` finds a flaw, and 130 after Ctrl-C.
