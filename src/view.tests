@@ -1,4 +1,5 @@
 import ./model
+import ./ring { Ring }
 import ./rule { Clocks, Shape }
 import ./simulation { Simulation }
 
@@ -9,10 +10,14 @@ fn open(clocks: Clocks, columns: Int = 80, rows: Int = 24) -> Terminal {
   Terminal { state: App.new(run), session: ui.Session.new((columns, rows)) }
 }
 
+fn Terminal.frame(edit self) -> tui.Frame {
+  @session.render((edit provider) => with ui.View = edit provider { show(edit @state, 3) })
+}
+
 // Returns the text on the screen after these keys.
 fn Terminal.press(edit self, keys: Str) -> Text {
   @session.send_keys(keys)
-  @session.render((edit provider) => with ui.View = edit provider { show(edit @state, 3) }).text()
+  @frame().text()
 }
 
 fn Terminal.wait(edit self, time: Duration) -> Text {
@@ -79,4 +84,86 @@ test "any ring can be drawn at any size" (clocks: SomeClocks, columns: Side, row
   var terminal = open(clocks, columns, rows)
   screen = terminal.press("n")
   if columns >= 20 and rows >= 12 { expect screen.contains("♪") }
+}
+
+// The rows of an ordinary terminal, below the heading and the picture.
+const status_row = 19
+const chart_rows = [20, 21]
+
+table Input       | keys: Str {
+  wait            | ""
+  step            | "n"
+  pause           | " "
+  faster          | "++++"
+  switch          | "\t"
+  scramble        | "s"
+  scramble_chosen | "x"
+  next            | "\x1b[C"
+  previous        | "\x1b[D"
+  up              | "\x1b[A"
+  down            | "\x1b[B"
+}
+
+type Inputs = List<Input> where it.size <= 25
+
+// picture.tests checks the picture of a given ring. This checks which ring it's given.
+test "after any keys, the screen shows the ring as it is now" (inputs: Inputs) {
+  clocks = each(4, 30, 100)
+  var terminal = open(clocks), chosen = 0
+  for input in inputs {
+    if input is :wait { terminal.session.advance(app.tick) }
+    if input is :next { chosen = (chosen + 1) % clocks }
+    if input is :previous { chosen = (chosen + clocks - 1) % clocks }
+    terminal.session.send_keys(input.keys)
+    frame = terminal.frame()
+
+    counters = terminal.counters()
+    var expected = tui.Frame.new((80, status_row - 1))
+    ring = Ring.new(Shape { clocks, values: clocks + 1 }, counters)
+    picture.draw(edit expected, ring, chosen, terminal.state.run.moves)
+    expect frame.runs()[1..status_row] == expected.runs()
+
+    singers = model.singers(counters)
+    status = frame.runs()[status_row][0]
+    if singers.size == 1 {
+      expect status.style.color is :green and status.text.starts_with("Settled after ")
+      expect status.text.ends_with(". Bird {singers[0] + 1} has the bellows.")
+    } else {
+      moves = terminal.state.run.moves.with_noun("move")
+      expect status.style.color is :red
+      expect status.text == "{singers.size} birds may sing, after {moves}."
+    }
+
+    expect frame.text()
+      .lines()[status_row]
+      .ends_with(" clock {chosen + 1} holds {counters[chosen]}")
+  }
+}
+
+test "the status keeps the move that settled the ring, as the bellows goes on" {
+  var terminal = open(each(5, 12)), moves = 0
+  while model.singers(terminal.counters()).size > 1 {
+    _ = terminal.press("n")
+    moves += 1
+  }
+
+  for _ in 0..15 {
+    expect terminal.press("n").contains("Settled after {moves} moves.")
+  }
+}
+
+// Returns the height of the chart's newest bar, in eighths of a row.
+fn newest_bar(screen: Str) -> Int {
+  rows = chart_rows.map(row => screen.lines()[row].char_list())
+  column = rows[1].size - 1
+  rows.sum(row => " ▁▂▃▄▅▆▇█".char_list().find(row.get(column) else ' ') else panic("it's no bar"))
+}
+
+test "the chart's newest bar is the din, on a logarithmic scale" {
+  var terminal = open(30)
+  for _ in 0..120 {
+    bar = newest_bar(terminal.press("n"))
+    singers = model.singers(terminal.counters()).size
+    expect (F64(bar) - 16.0 * F64(1 + singers).ln() / F64(31).ln()).abs() < 1.0
+  }
 }
