@@ -10,6 +10,7 @@ import ./rule { Clocks, Shape, Values }
 import ./scheduler { Policy }
 import ./settle
 import ./simulation { Simulation }
+import ./tokens
 import ./view
 
 // Simulates a ring of cuckoo clocks that recovers from any scramble of their memories.
@@ -78,6 +79,14 @@ fn run_watch(options: RunOptions) -> u8 {
 }
 
 fn run_settle(options: RunOptions) -> u8 {
+  // The last line gives the move that left one bird, in a ring of the size that was asked for.
+  claim any settle.chart(run, _) returned _ {
+    run.ring.shape.clocks == options.clocks
+      and tokens.settled_after(run.history, run.moves)
+      and last Console.print(line) returned _
+      and line == "One bird has the bellows after {run.moves.with_noun("move")}."
+  }
+
   shape = shape_of(options.clocks, options.values)
   seed = options.choose_seed()
   Console.print("{shape}, {options.scheduler.name} scheduler, seed {seed}\n")

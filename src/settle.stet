@@ -1,5 +1,6 @@
 // Runs a scrambled ring at full speed, and charts the din as it thins.
 import ./simulation { Simulation }
+import ./tokens
 
 const bar_width = 40
 const moves_width = 15
@@ -8,10 +9,18 @@ const singers_width = 11
 // Prints a row each time that the din has fallen by a third, so a large ring needs few more rows
 // than a small one.
 pub fn chart(edit run: Simulation, print: fn(Str)) {
+  proved require run.moves == 0
+  claim run.ring.shape == old run.ring.shape
+  claim tokens.settled_after(run.history, run.moves)
+
   loudest = run.ring.singers.size
   print("moves".pad_start(moves_width) + "may sing".pad_start(singers_width))
   print(row(run, loudest))
   while not run.ring.is_settled() {
+    decreases run.ring.singers.size
+    invariant run.ring.shape == old run.ring.shape
+    invariant every at in 0..run.moves { tokens.din(run.history[at]) > 1 }
+
     run.thin_to(run.ring.singers.size * 2 / 3)
     print(row(run, loudest))
   }

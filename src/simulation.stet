@@ -13,17 +13,27 @@ pub type Simulation {
 
   // The scheduler has its own numbers, so a seed gives the same scrambles under every policy.
   scrambler: random.Rng,
+
+  // The counters at the last scramble, and after each move since.
+  pub readonly history: ProofOnly<List<List<u32>>>,
 }
+  // `moves` counts the moves that really led here.
+  claim @moves >= 0 and @history.size == @moves + 1 and @history[@moves] == @ring.counters
+  claim tokens.is_run(@history, @ring.shape.values)
+
   // Whatever the scramble and the scheduler, the din is over within `most_moves`.
   claim if @moves >= most_moves(@ring.shape.clocks) { @ring.singers.size == 1 }
   claim is_on_time(@ring.counters, @ring.shape.values, @moves)
 
 // Starts with every memory scrambled.
 pub fn Simulation.new(shape: Shape, policy: Policy, seed: u64) -> Simulation {
+  claim result.ring.shape == shape and result.moves == 0
+
   var scrambler = random.stream(seed, 0)
   ring = scrambled_ring(shape, edit scrambler)
   proof recovery.moves_left_is_bounded(ring.counters, ring.shape.values)
-  Simulation { ring, scheduler: Scheduler.new(policy, random.stream(seed, 1)), scrambler }
+  history: ProofOnly<List<List<u32>>> = proof_only([ring.counters])
+  Simulation { ring, scheduler: Scheduler.new(policy, random.stream(seed, 1)), scrambler, history }
 }
 
 fn scrambled_ring(shape: Shape, edit rng: random.Rng) -> Ring {
@@ -35,6 +45,7 @@ fn scrambled_ring(shape: Shape, edit rng: random.Rng) -> Ring {
 pub fn Simulation.scramble(edit self) {
   @ring = scrambled_ring(@ring.shape, edit @scrambler)
   @moves = 0
+  @history = proof_only([@ring.counters])
   proof recovery.moves_left_is_bounded(@ring.counters, @ring.shape.values)
 }
 
@@ -53,12 +64,14 @@ pub fn Simulation.turn_counter(edit self, clock: Size, amount: Int) {
   counters[clock] = u32((counters[clock] + amount).floor_mod(@ring.shape.values))
   @ring = Ring.new(@ring.shape, counters)
   @moves = 0
+  @history = proof_only([@ring.counters])
   proof recovery.moves_left_is_bounded(@ring.counters, @ring.shape.values)
 }
 
 // Moves one clock.
 pub fn Simulation.step(edit self) {
   claim @moves == old @moves + 1 and @ring.shape == old @ring.shape
+  claim @history == old @history + [@ring.counters]
   claim any clock in old @ring.singers {
     tokens.is_move(old @ring.counters, @ring.counters, clock, @ring.shape.values)
   }
@@ -77,12 +90,24 @@ pub fn Simulation.step(edit self) {
   )
   proof recovery.moves_left_is_bounded(@ring.counters, @ring.shape.values)
   @moves += 1
+  @history = proof_only(@history + [@ring.counters])
 }
 
 // Moves clocks until no more than this many may sing.
 pub fn Simulation.thin_to(edit self, singers: Size) {
   require singers >= 1
-  claim @ring.singers.size <= singers
+  claim @ring.singers.size <= singers and @ring.shape == old @ring.shape
+  claim terminates
 
-  while @ring.singers.size > singers { @step() }
+  // It carries on the same run, and stops at the first move that's enough.
+  claim (old @history).is_prefix_of(@history)
+  claim every at in old @moves..@moves { tokens.din(@history[at]) > singers }
+
+  while @ring.singers.size > singers {
+    decreases most_moves(@ring.shape.clocks) - @moves
+    invariant @ring.shape == old @ring.shape and (old @history).is_prefix_of(@history)
+    invariant every at in old @moves..@moves { tokens.din(@history[at]) > singers }
+
+    @step()
+  }
 }

@@ -41,6 +41,27 @@ pub spec fn din_below(counters: [u32], end: Int) -> Int {
   }
 }
 
+// Each of these states comes from the one before by a single move.
+pub spec fn is_run(states: [List<u32>], values: Int) -> Bool {
+  every at in 1..states.size { follows(states[at - 1], states[at], values) }
+}
+
+pub spec fn follows(before: [u32], after: [u32], values: Int) -> Bool {
+  any clock in 0..before.size { is_move(before, after, clock, values) }
+}
+
+// Several birds may sing in each of these states.
+pub spec fn is_unsettled(states: [List<u32>]) -> Bool {
+  every at in 0..states.size { din(states[at]) > 1 }
+}
+
+// Several birds could sing until this many moves had been made, and just one ever since.
+pub spec fn settled_after(states: [List<u32>], moves: Int) -> Bool {
+  0 <= moves < states.size and every at in 0..states.size {
+    if at < moves { din(states[at]) > 1 } else { din(states[at]) == 1 }
+  }
+}
+
 pub proof fn never_silent(counters: [u32]) {
   require counters.size >= 1
   claim din(counters) >= 1

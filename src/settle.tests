@@ -1,0 +1,34 @@
+import ./model
+import ./rule { Shape }
+import ./scheduler { Policy }
+
+type SomeClocks = Int where 1 <= it <= 60
+
+fn number(word: Str) -> Int {
+  word.replace(",", "").to_int() else panic("that's no number")
+}
+
+test "each row is the din after that many moves" (clocks: SomeClocks, policy: Policy, seed: u64) {
+  var run = Simulation.new(Shape { clocks, values: clocks + 1 }, policy, seed), lines = List<Text>()
+
+  // The model counts the birds after each move of a twin.
+  var twin = copy run
+  var dins: List<Int> = [model.singers(twin.ring.counters).size]
+  while dins.last() != 1 {
+    twin.step()
+    dins.push(model.singers(twin.ring.counters).size)
+  }
+
+  chart(edit run, line => lines.push(line))
+
+  var due = 0
+  for line in lines[1..lines.size - 2] {
+    [moves, singers, bar] = line.words().list() else panic("a row has three columns")
+    expect number(moves) == due and number(singers) == dins[due]
+    expect bar == "♪".repeat((dins[due] * min(dins[0], 40)).ceil_div(dins[0]))
+    due = dins.find_where(din => 3 * din <= 2 * dins[due]) else dins.size
+  }
+
+  expect due == dins.size
+  expect lines.last() == "One bird has the bellows after {(dins.size - 1).with_noun("move")}."
+}
