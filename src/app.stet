@@ -2,6 +2,7 @@
 // This module knows nothing about the screen.
 import ./rule
 import ./simulation { Simulation }
+import ./tokens
 
 pub const tick = 40ms
 
@@ -37,11 +38,24 @@ pub type App {
   songs_due: F64 = 0.0,  // from each bird
   ticks: Int = 0,
 }
+  // Recovery is reported as soon as one bird may sing and no sooner, with the move that did it.
+  claim match @recovered_after {
+    some(moves) => tokens.settled_after(@run.history, moves)
+    none => tokens.is_unsettled(@run.history)
+  }
+
+  // Unless the user scrambles it, the ring changes only by its own moves.
+  claim every method except [scramble, scramble_chosen, turn_chosen] {
+    (old @run.history).is_prefix_of(@run.history)
+  }
 
 pub fn App.new(take run: Simulation) -> App {
+  proved require run.moves == 0
+  claim result.run.history == old run.history
+
   clocks = run.ring.shape.clocks
   pace = if clocks <= small_ring { 1 } else { min(clocks / seconds_per_lap, max_pace) }
-  var app = App { run, pace }
+  var app = App { recovered_after: recovery_at_scramble(run), run, pace }
   app.start_recovery()
   app
 }
@@ -92,21 +106,28 @@ pub fn App.choose_previous(edit self) {
 
 pub fn App.scramble(edit self) {
   @run.scramble()
+  @recovered_after = recovery_at_scramble(@run)
   @start_recovery()
 }
 
 pub fn App.scramble_chosen(edit self) {
   @run.scramble_one(@chosen)
+  @recovered_after = recovery_at_scramble(@run)
   @start_recovery()
 }
 
 pub fn App.turn_chosen(edit self, amount: Int) {
   @run.turn_counter(@chosen, amount)
+  @recovered_after = recovery_at_scramble(@run)
   @start_recovery()
 }
 
+// A scramble may happen to leave one bird.
+fn recovery_at_scramble(run: Simulation) -> Int? {
+  if run.ring.is_settled() { 0 } else { none }
+}
+
 fn App.start_recovery(edit self) {
-  @recovered_after = if @run.ring.is_settled() { 0 } else { none }
   @singers_at_scramble = @run.ring.singers.size
   @songs_due = 0.0
   @sample_din()

@@ -3,6 +3,7 @@ import extra/term_ui as ui
 import extra/tui { Style }
 import ./app { App }
 import ./picture
+import ./tokens
 
 const keys = [
   "s scramble all   ←→ choose a clock   x scramble it   ↑↓ turn its counter",
@@ -11,6 +12,10 @@ const keys = [
 
 // This runs several times for each event, so the state changes only inside a handler.
 pub fn show(edit state: App, seed: u64) {
+  claim before ui.label(text, _, _, _, _) {
+    if text.starts_with("Settled") { tokens.din(old state.run.ring.counters) == 1 }
+  }
+
   ring = state.run.ring
   ui.row(gap: 2, () => {
     ui.label("{ring.shape}, seed {seed}", style: Style { bold: true })
@@ -45,6 +50,21 @@ fn loudness(singers: Size) -> Size {
 }
 
 fn status(state: App) -> Text {
+  spec counters = state.run.ring.counters
+  spec singers = tokens.din(counters)
+
+  // It names the move that left one bird, and the bird that may sing now.
+  claim if singers == 1 {
+    any moves in 0..=state.run.moves {
+      tokens.settled_after(state.run.history, moves) and any clock in 0..counters.size {
+        tokens.is_entitled(counters, clock)
+          and result == "Settled after {moves.with_noun("move")}. Bird {clock + 1} has the bellows."
+      }
+    }
+  } else {
+    result == "{singers.with_commas()} birds may sing, after {state.run.moves.with_noun("move")}."
+  }
+
   ring = state.run.ring
   if state.recovered_after is some(moves) {
     "Settled after {moves.with_noun("move")}. Bird {ring.singers[0] + 1} has the bellows."
