@@ -134,6 +134,9 @@ fn App.start_recovery(edit self) {
 }
 
 fn App.move(edit self) {
+  claim terminates
+  claim never allocates
+
   @run.step()
   if @recovered_after is none and @run.ring.is_settled() { @recovered_after = @run.moves }
 }

@@ -77,6 +77,8 @@ pub fn Simulation.step(edit self) {
   }
 
   claim @ring.singers.size <= old @ring.singers.size
+  claim terminates
+  claim never allocates
 
   slot = @scheduler.pick(@ring.singers.size)
   spec clock = @ring.singers[slot]
