@@ -1,5 +1,6 @@
 // Confirms recovery on a small ring, by trying every move from every state. That covers every
 // scheduler, fair or not.
+import ./numbering { is_state, number_of }
 import ./rule { Shape, Values }
 
 // A state takes a byte, so this is a gigabyte. It's enough for nine clocks.
@@ -25,7 +26,13 @@ pub table Flaw | message: LogLine {
 
 pub data BrokenRule { flaw: Flaw, counters: List<u32> }
 
-pub fn try_all(shape: Shape) -> Report { try_all_under(shape.clocks, shape.values, dijkstra) }
+pub fn try_all(shape: Shape) -> Report {
+  spec states = shape.values.power(shape.clocks)
+  claim (fails TooManyStates) == (states > 1_000_000_000)
+  claim if succeeds { result.states == states }
+
+  try_all_under(shape.clocks, shape.values, dijkstra)
+}
 
 // Returns a clock's new counter, or none if it may not sing.
 fn dijkstra(is_first: Bool, own: u32, predecessor: u32, values: Values) -> u32? {
@@ -45,6 +52,11 @@ type Search {
   marks: List<u8>,
   counters: List<u32>,  // of the state that's being visited
 }
+  claim is_state(@counters, @place_values.size, @values)
+  claim @marks.size == @values.power(@counters.size)
+  claim every clock in 0..@place_values.size { @place_values[clock] == @values.power(clock) }
+
+spec fn Search.number(self) -> Int { number_of(@counters, @values) }
 
 // Takes the rule as a parameter, so that tests can show that each flaw would be found.
 fn try_all_under(clocks: Size, values: Values, turn: fn(Bool, u32, u32, Values) -> u32?) -> Report {
@@ -66,27 +78,46 @@ fn try_all_under(clocks: Size, values: Values, turn: fn(Bool, u32, u32, Values) 
 }
 
 fn Search.new(clocks: Size, values: Values) -> Search {
+  claim fails == (values.power(clocks) > max_states)
+  claim if succeeds {
+    result.values == values
+      and result.counters.size == clocks
+      and result.number() == 0
+      and every state in 0..result.marks.size { result.marks[state] == unvisited }
+  }
+
   var place_values = List<Size>(), states = 1
-  for _ in 0..clocks {
+  for clock in 0..clocks {
+    invariant states == values.power(clock) and states <= max_states and place_values.size == clock
+    invariant every earlier in 0..clock { place_values[earlier] == values.power(earlier) }
+
+    proof numbering.more_clocks_have_more_states(clock + 1, clocks, values)
     if states > max_states / values { fail TooManyStates {} }
     place_values.push(states)
     states *= values
   }
 
-  Search {
-    values,
-    place_values,
-    marks: List.filled(states, unvisited),
-    counters: List.filled(clocks, u32(0)),
-  }
+  counters = List.filled(clocks, u32(0))
+  proof numbering.zeros_come_first(counters, values)
+  Search { values, place_values, marks: List.filled(states, unvisited), counters }
 }
 
 fn Search.go_to_next_state(edit self) {
-  for edit counter in @counters {
-    counter += 1
-    if counter < @values { return }
-    counter = 0
+  claim @values == old @values and @counters.size == old @counters.size and @marks == old @marks
+  claim if (old self).number() + 1 < @marks.size { @number() == (old self).number() + 1 }
+
+  for clock in 0..@counters.size {
+    // A carry is owed to this clock.
+    invariant is_state(@counters, old @counters.size, @values)
+    invariant number_of(@counters, @values) + @values.power(clock) == (old self).number() + 1
+
+    counter = if @counters[clock] + 1 < @values { @counters[clock] + 1 } else { 0 }
+    proof numbering.number_after_change(@counters, clock, counter, @values)
+    @counters[clock] = counter
+    if counter > 0 { return }
   }
+
+  proof numbering.state_has_number(@counters, @values)
 }
 
 // Returns the most moves that the current state can take to settle.
