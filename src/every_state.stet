@@ -1,7 +1,12 @@
 // Confirms recovery on a small ring, by trying every move from every state. That covers every
 // scheduler, fair or not.
-import ./numbering { is_state, number_of }
+import ./numbering { is_state, number_of, state_at }
+import ./recovery { moves_left }
 import ./rule { Shape, Values }
+import ./schedules { after_move, can_take, slowest_takes }
+import ./tokens { din, is_entitled }
+
+part every_state_proof
 
 // A state takes a byte, so this is a gigabyte. It's enough for nine clocks.
 const max_states = 1_000_000_000
@@ -13,6 +18,22 @@ pub data Report {
   // The most moves that any schedule takes to reach one bird, and a state that can take that many.
   most_moves: Size,
   slowest_start: List<u32>,
+}
+
+pub spec fn is_true_of(report: Report, clocks: Int, values: Values) -> Bool {
+  report.states == values.power(clocks)
+    and report.settled_states == settled_below(report.states, clocks, values)
+    and is_state(report.slowest_start, clocks, values)
+    and can_take(report.slowest_start, values, report.most_moves)
+    and every counters: List<u32> {
+      if is_state(counters, clocks, values) {
+        not can_take(counters, values, report.most_moves + 1)
+      }
+    }
+}
+
+spec fn settled_below(end: Int, clocks: Int, values: Values) -> Int {
+  range_list(0, end).count(state => din(state_at(state, clocks, values)) == 1)
 }
 
 pub type TooManyStates {}
@@ -27,9 +48,12 @@ pub table Flaw | message: LogLine {
 pub data BrokenRule { flaw: Flaw, counters: List<u32> }
 
 pub fn try_all(shape: Shape) -> Report {
-  spec states = shape.values.power(shape.clocks)
-  claim (fails TooManyStates) == (states > 1_000_000_000)
-  claim if succeeds { result.states == states }
+  // It never blames Dijkstra's rule for a flaw.
+  claim if shape.values.power(shape.clocks) > 1_000_000_000 {
+    fails TooManyStates
+  } else {
+    succeeds and is_true_of(result, shape.clocks, shape.values)
+  }
 
   try_all_under(shape.clocks, shape.values, dijkstra)
 }
@@ -52,19 +76,34 @@ type Search {
   marks: List<u8>,
   counters: List<u32>,  // of the state that's being visited
 }
-  claim is_state(@counters, @place_values.size, @values)
-  claim @marks.size == @values.power(@counters.size)
+  claim @place_values.size == @counters.size and @marks.size == @values.power(@counters.size)
   claim every clock in 0..@place_values.size { @place_values[clock] == @values.power(clock) }
-
-spec fn Search.number(self) -> Int { number_of(@counters, @values) }
 
 // Takes the rule as a parameter, so that tests can show that each flaw would be found.
 fn try_all_under(clocks: Size, values: Values, turn: fn(Bool, u32, u32, Values) -> u32?) -> Report {
+  spec is_real = 1 <= clocks < values and is_dijkstra(turn, values)
+  claim if values.power(clocks) > max_states {
+    fails TooManyStates
+  } else if is_real {
+    succeeds and is_true_of(result, clocks, values)
+  }
+
   var search = Search.new(clocks, values)
   states = search.marks.size
   var report = Report { states, settled_states: 0, most_moves: 0, slowest_start: search.counters }
   for state in 0..states {
+    invariant search.values == values and search.counters.size == clocks
+    invariant report.states == states and search.marks.size == states
+    invariant if is_real {
+      search.is_between_visits()
+        and (state == states or search.number() == state)
+        and is_true_below(report, state, clocks, values)
+    }
+
     moves = search.most_moves(state, turn)
+    proof numbering.state_has_number(search.counters, values)
+    proof schedules.settled_takes_none(search.counters, values, moves)
+    proof bound_widens(state, clocks, values, report.most_moves, moves)
     if moves == 0 { report.settled_states += 1 }
     if moves > report.most_moves {
       report.most_moves = moves
@@ -74,6 +113,7 @@ fn try_all_under(clocks: Size, values: Values, turn: fn(Bool, u32, u32, Values) 
     search.go_to_next_state()
   }
 
+  proof every_state_is_covered(report, clocks, values)
   report
 }
 
@@ -83,14 +123,11 @@ fn Search.new(clocks: Size, values: Values) -> Search {
     result.values == values
       and result.counters.size == clocks
       and result.number() == 0
-      and every state in 0..result.marks.size { result.marks[state] == unvisited }
+      and result.is_between_visits()
   }
 
   var place_values = List<Size>(), states = 1
   for clock in 0..clocks {
-    invariant states == values.power(clock) and states <= max_states and place_values.size == clock
-    invariant every earlier in 0..clock { place_values[earlier] == values.power(earlier) }
-
     proof numbering.more_clocks_have_more_states(clock + 1, clocks, values)
     if states > max_states / values { fail TooManyStates {} }
     place_values.push(states)
@@ -98,18 +135,23 @@ fn Search.new(clocks: Size, values: Values) -> Search {
   }
 
   counters = List.filled(clocks, u32(0))
-  proof numbering.zeros_come_first(counters, values)
   Search { values, place_values, marks: List.filled(states, unvisited), counters }
 }
 
 fn Search.go_to_next_state(edit self) {
   claim @values == old @values and @counters.size == old @counters.size and @marks == old @marks
-  claim if (old self).number() + 1 < @marks.size { @number() == (old self).number() + 1 }
+  spec is_real = is_state(old @counters, old @counters.size, old @values)
+  claim if is_real {
+    is_state(@counters, @counters.size, @values)
+      and (@number() == (old self).number() + 1 or (old self).number() + 1 == @marks.size)
+  }
 
   for clock in 0..@counters.size {
     // A carry is owed to this clock.
-    invariant is_state(@counters, old @counters.size, @values)
-    invariant number_of(@counters, @values) + @values.power(clock) == (old self).number() + 1
+    invariant if is_real {
+      is_state(@counters, old @counters.size, @values)
+        and number_of(@counters, @values) + @values.power(clock) == (old self).number() + 1
+    }
 
     counter = if @counters[clock] + 1 < @values { @counters[clock] + 1 } else { 0 }
     proof numbering.number_after_change(@counters, clock, counter, @values)
@@ -117,6 +159,7 @@ fn Search.go_to_next_state(edit self) {
     if counter > 0 { return }
   }
 
+  proof numbering.state_has_number(old @counters, @values)
   proof numbering.state_has_number(@counters, @values)
 }
 
@@ -126,6 +169,12 @@ inline fn Search.most_moves(
   state: Size,
   turn: fn(Bool, u32, u32, Values) -> u32?,
 ) -> Size {
+  claim if succeeds { @is_back_at(old self) }
+  claim if (old self).can_visit(state, turn) {
+    succeeds and @adds_counts_to(old self) and slowest_takes(@counters, @values, result)
+  }
+
+  proof numbering.state_has_number(@counters, @values)
   if @marks[state] == unvisited { @visit(state, turn) }
   if @marks[state] == on_path { fail @broken(:endless) }
   @marks[state] - first_count
@@ -133,14 +182,39 @@ inline fn Search.most_moves(
 
 // Tries each move from the current state, follows it until the ring settles, and marks the state.
 fn Search.visit(edit self, state: Size, turn: fn(Bool, u32, u32, Values) -> u32?) {
+  spec is_real = (old self).can_visit(state, turn)
+  claim if succeeds { @is_back_at(old self) }
+  claim if is_real {
+    succeeds and @adds_counts_to(old self) and @marks[state] >= first_count
+  }
+
+  spec start = @counters
+  proof numbering.state_has_number(start, @values)
+  prove if is_real { din(start) >= 1 } by { tokens.never_silent(start) }
+
   clocks = @counters.size
   var singers = 0
-  for clock in 0..clocks { singers += Int(@turn_of(clock, turn) is not none) }
+  for clock in 0..clocks {
+    invariant if is_real { singers == tokens.din_below(start, clock) }
+
+    singers += Int(@turn_of(clock, turn) is not none)
+  }
+
   if singers == 0 { fail @broken(:silent) }
 
   @marks[state] = on_path
   var most = 0
   for clock in 0..clocks {
+    invariant @is_back_at(old self) and most >= 0
+    invariant if is_real {
+      @has_right_counts()
+        and can_take(start, @values, most)
+        and (singers == 1 or first_moves_end_within(start, @values, clock, most))
+        and every other in 0..@marks.size {
+          (@marks[other] == on_path) == (other == state or (old @marks)[other] == on_path)
+        }
+    }
+
     counter = @turn_of(clock, turn) else continue
     before = @counters[clock]
     next = rule.next_clock(clock, clocks)
@@ -148,6 +222,7 @@ fn Search.visit(edit self, state: Size, turn: fn(Bool, u32, u32, Values) -> u32?
 
     // Only this clock and the next can see the change.
     @counters[clock] = counter
+    proof what_a_move_does(start, @counters, clock, @values)
     can_next_sing = @turn_of(next, turn) is not none
     sings_again = next != clock and @turn_of(clock, turn) is not none
     is_louder = sings_again and can_next_sing and not could_next_sing
@@ -159,7 +234,9 @@ fn Search.visit(edit self, state: Size, turn: fn(Bool, u32, u32, Values) -> u32?
 
     if singers > 1 {
       after = state + (Int(counter) - before) * @place_values[clock]
-      most = max(most, 1 + @most_moves(after, turn))
+      moves = 1 + @most_moves(after, turn)
+      proof first_moves_widen(start, @values, clock, most, moves)
+      most = max(most, moves)
     }
 
     @counters[clock] = before
@@ -169,6 +246,16 @@ fn Search.visit(edit self, state: Size, turn: fn(Bool, u32, u32, Values) -> u32?
 }
 
 inline fn Search.turn_of(self, clock: Size, turn: fn(Bool, u32, u32, Values) -> u32?) -> u32? {
+  claim if is_dijkstra(turn, @values)
+      and tokens.is_ring(@counters, @values)
+      and clock < @counters.size {
+    match result {
+      some(counter) =>
+        is_entitled(@counters, clock) and counter == after_move(@counters, clock, @values)[clock]
+      none => not is_entitled(@counters, clock)
+    }
+  }
+
   predecessor = @counters[rule.previous_clock(clock, @counters.size)]
   turn(clock == 0, @counters[clock], predecessor, @values)
 }

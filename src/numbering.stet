@@ -20,9 +20,11 @@ pub spec fn state_at(number: Int, clocks: Int, values: Values) -> [u32] {
 
 // Each state has a number below `values.power(clocks)`, which no other state has.
 pub proof fn state_has_number(counters: [u32], values: Values) {
-  require is_state(counters, counters.size, values)
-  claim 0 <= number_of(counters, values) < values.power(counters.size)
-  claim state_at(number_of(counters, values), counters.size, values) == counters
+  spec number = number_of(counters, values)
+  claim if is_state(counters, counters.size, values) {
+    0 <= number < values.power(counters.size)
+      and state_at(number, counters.size, values) == counters
+  }
 
   if counters.size > 0 { state_has_number(counters[1..], values) }
 }
@@ -49,13 +51,6 @@ pub proof fn number_after_change(counters: [u32], clock: Int, counter: u32, valu
   } else {
     prove counters.with_item_at(clock, counter)[1..] == counters[1..]
   }
-}
-
-pub proof fn zeros_come_first(counters: [u32], values: Values) {
-  require every clock in 0..counters.size { counters[clock] == 0 }
-  claim number_of(counters, values) == 0
-
-  if counters.size > 0 { zeros_come_first(counters[1..], values) }
 }
 
 pub proof fn more_clocks_have_more_states(fewer: Int, clocks: Int, values: Values) {

@@ -65,7 +65,7 @@ pub proof fn stays_on_time(before: [u32], after: [u32], clock: Int, values: Int,
   if din(before) > 1 { move_makes_progress(before, after, clock, values) }
 }
 
-proof fn move_makes_progress(before: [u32], after: [u32], clock: Int, values: Int) {
+pub proof fn move_makes_progress(before: [u32], after: [u32], clock: Int, values: Int) {
   require is_ring(before, values), is_move(before, after, clock, values), din(before) > 1
   claim moves_left(after, values) < moves_left(before, values)
 
