@@ -97,6 +97,20 @@ fn run_settle(options: RunOptions) -> u8 {
 }
 
 fn run_check(options: CheckOptions) -> u8 {
+  spec values = options.values else (options.clocks + 1)
+  claim result == if values.power(options.clocks) > 1_000_000_000 { 2 } else { 0 }
+
+  // The report that's printed is true of the ring that was asked for.
+  claim if result == 0 {
+    any every_state.try_all(tried) returned report {
+      tried.clocks == options.clocks
+        and tried.values == values
+        and every_state.is_true_of(report, options.clocks, values)
+        and last Console.print(text) returned _
+        and text == findings(tried, report)
+    }
+  }
+
   shape = shape_of(options.clocks, options.values)
   report = every_state.try_all(shape) catch e {
     return match e {
@@ -107,15 +121,19 @@ fn run_check(options: CheckOptions) -> u8 {
     }
   }
 
-  Console.print("""
+  Console.print(findings(shape, report))
+  0
+}
+
+fn findings(shape: Shape, report: every_state.Report) -> Text {
+  """
     {shape}: tried every move from all {report.states.with_commas()} states.
       Some clock can always move.
       No move lets more birds sing.
       Every schedule reaches one bird within {report.most_moves.with_noun("move")}.
       The slowest start is {report.slowest_start}.
       In all {report.settled_states.with_commas()} states with one bird, the bellows passes to the next clock.
-    """)
-  0
+    """
 }
 
 fn main() -> u8 {
