@@ -61,3 +61,17 @@ test "a line leaves out its ends" {
     == [Point { column: 2, row: -1 }, Point { column: 4, row: -2 }]
   expect line(start, start).is_empty()
 }
+
+test "a band never turns back, or puts two cells in one place" (columns: Side, rows: Side) {
+  cells = band(1000, Extent { columns, rows })
+  expect Set.of(cells.map(cell => (cell.at.column, cell.at.row))).size == cells.size
+
+  // These are in half cells, from the middle of the screen. The right side goes down, and then the
+  // left goes up.
+  offsets = cells.map(cell => (2 * cell.at.column + 1 - columns, 2 * cell.at.row + 1 - rows))
+  expect offsets.map(((right, _)) => right < 0).is_sorted()
+  for index in 1..offsets.size {
+    ((right, down), (next_right, next_down)) = (offsets[index - 1], offsets[index])
+    expect right * next_down >= down * next_right
+  }
+}
