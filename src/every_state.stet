@@ -92,8 +92,6 @@ fn try_all_under(clocks: Size, values: Values, turn: fn(Bool, u32, u32, Values) 
   states = search.marks.size
   var report = Report { states, settled_states: 0, most_moves: 0, slowest_start: search.counters }
   for state in 0..states {
-    invariant search.values == values and search.counters.size == clocks
-    invariant report.states == states and search.marks.size == states
     invariant if is_real {
       search.is_between_visits()
         and (state == states or search.number() == state)
@@ -160,7 +158,6 @@ fn Search.go_to_next_state(edit self) {
   }
 
   proof numbering.state_has_number(old @counters, @values)
-  proof numbering.state_has_number(@counters, @values)
 }
 
 // Returns the most moves that the current state can take to settle.

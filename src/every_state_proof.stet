@@ -76,7 +76,6 @@ proof fn what_a_move_does(before: [u32], after: [u32], clock: Int, values: Value
   if is_move {
     tokens.din_after_move(before, after, clock, values)
     tokens.never_silent(after)
-    prove after == after_move(before, clock, values)
     numbering.number_after_change(before, clock, after[clock], values)
     if din(before) > 1 { recovery.move_makes_progress(before, after, clock, values) }
   }

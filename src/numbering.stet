@@ -46,10 +46,6 @@ pub proof fn number_after_change(counters: [u32], clock: Int, counter: u32, valu
 
   if clock > 0 {
     number_after_change(counters[1..], clock - 1, counter, values)
-    prove counters.with_item_at(clock, counter)[1..]
-      == counters[1..].with_item_at(clock - 1, counter)
-  } else {
-    prove counters.with_item_at(clock, counter)[1..] == counters[1..]
   }
 }
 

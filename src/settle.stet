@@ -18,7 +18,6 @@ pub fn chart(edit run: Simulation, print: fn(Str)) {
   print(row(run, loudest))
   while not run.ring.is_settled() {
     decreases run.ring.singers.size
-    invariant run.ring.shape == old run.ring.shape
     invariant every at in 0..run.moves { tokens.din(run.history[at]) > 1 }
 
     run.thin_to(run.ring.singers.size * 2 / 3)

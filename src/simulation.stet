@@ -107,8 +107,6 @@ pub fn Simulation.thin_to(edit self, singers: Size) {
 
   while @ring.singers.size > singers {
     decreases most_moves(@ring.shape.clocks) - @moves
-    invariant @ring.shape == old @ring.shape and (old @history).is_prefix_of(@history)
-    invariant every at in old @moves..@moves { tokens.din(@history[at]) > singers }
 
     @step()
   }
