@@ -59,11 +59,39 @@ eligible clock is picked:
 - A ring of n clocks is down to one bird within 3n(n−1)/2 moves of a scramble. src/recovery.stet
   has the argument.
 - After that, each move hands the bellows to the next clock in the ring, and to no other.
+- A move ends, and allocates no memory.
+
+These hold for what you're told, with moves counted from the last scramble:
+
+- `settle` stops at the first move that leaves one bird, and its last line gives that move's number.
+- The status in `watch` says "Settled" just when one bird may sing. It then names that bird, and the
+  move that first left one. Otherwise it gives the true numbers of birds and of moves. No other label
+  starts with "Settled" while two birds may sing.
+- In `watch`, the ring changes only by its own moves and by the three ways to scramble it.
+- `check` refuses a ring just when it has over a billion states, and never reports a flaw that
+  isn't there. Its counts of states and of settled states are exact. No schedule from any state takes
+  more moves than it reports, and the slowest start can take that many. Its other sentences are rules
+  from the first list.
+
+## Where the proofs stop
+
+- The proofs about `watch` end at the text that's handed to the screen library. The picture, the
+  colors and the keys have none.
+- For `check`, they cover the figures and that the report is printed, but not its wording.
+- Apart from a ring's single move, they don't rule out a crash. Some indexes and sums are checked at
+  run time, and so is a ring's size when it's made. They also assume that memory doesn't run out.
 
 ## What's only tested
 
-- That a move takes constant time. It has no loop, and a script times rings of up to 300,000 clocks.
-- That the screen and the chart show the ring truly, and that the keys and options work.
+- That a move takes the same work in a ring of any size. test/work.py counts instructions under
+  valgrind, and fails if a move takes a tenth more in a ring that's 10 times as large (`settle`, under
+  each scheduler) or 100 times (`watch`, before and after it settles). It's skipped without valgrind.
+  test/settle.sh also times rings of up to 300,000 clocks. Drawing a frame and scrambling do take
+  longer in a larger ring.
+- That the picture is the real ring. Tests read each clock's counter, bird, roof, color and place
+  back from it, and compare the screen with the ring after generated keys.
+- That both charts of the din are true, and that the keys and options work.
 - That scrambles are random, and that each scheduler picks as described.
-- `check`. Its answers are compared with a slow model's for up to five clocks, and it's given broken
-  rules to show that it finds each kind of flaw.
+- That `check` would find a flaw if the rule had one. It's given every rule on four values that's one
+  slip from Dijkstra's, and its verdict is compared with a slow model's. Its wording is compared with a
+  sample, and scripts run it on eight clocks and (in slow/) on nine.
