@@ -20,10 +20,10 @@ fn Terminal.press(edit self, keys: Str) -> Text {
   @frame().text()
 }
 
-fn Terminal.wait(edit self, time: Duration) -> Text {
-  for _ in 0..time.ms() / app.tick.ms() {
+fn Terminal.wait(edit self, time: Duration, frame_time: Duration = app.tick) -> Text {
+  for _ in 0..time.ms() / frame_time.ms() {
     _ = @press("")
-    @session.advance(app.tick)
+    @session.advance(frame_time)
   }
 
   @press("")
@@ -75,6 +75,11 @@ test "keys pause, set the speed, switch the scheduler and quit" {
   expect not terminal.wait(1s).contains("after 0 moves")
   _ = terminal.press("q")
   expect terminal.session.has_quit()
+}
+
+test "a thousand clocks settle within seconds on a terminal that's slow to draw" {
+  var terminal = open(1000)
+  expect terminal.wait(6s, frame_time: 200ms).contains("Settled")
 }
 
 type Side = Int where 0 <= it <= 90
