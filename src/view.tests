@@ -82,6 +82,32 @@ test "a thousand clocks settle within seconds on a terminal that's slow to draw"
   expect terminal.wait(6s, frame_time: 200ms).contains("Settled")
 }
 
+type FrameMs = Int where 40 <= it <= 1000
+type Beat = frame(FrameMs) | pause | faster | slower
+type Beats = List<Beat> where it.size <= 15
+
+test "a lone bird sings at the speed that's set, however long each frame takes" (beats: Beats) {
+  var terminal = open(1), songs = 0.0, is_paused = false
+  _ = terminal.press("++++")
+  for beat in beats {
+    match beat {
+      :frame(ms) => {
+        terminal.session.advance(Duration.from_ms(ms))
+        if not is_paused { songs += F64(terminal.state.pace * ms) / 1000.0 }
+      }
+      :pause => {
+        terminal.session.send_keys(" ")
+        is_paused = not is_paused
+      }
+      :faster => terminal.session.send_keys("+")
+      :slower => terminal.session.send_keys("-")
+    }
+
+    _ = terminal.frame()
+    expect (F64(terminal.state.run.moves) - songs).abs() < 1.001
+  }
+}
+
 type Side = Int where 0 <= it <= 90
 type SomeClocks = Int where 1 <= it <= 300
 
