@@ -19,7 +19,10 @@ const small_ring = 16
 // A huge ring falls behind its pace rather than making the keys wait.
 const max_moves_per_tick = 1_000_000
 
-const ticks_per_sample = 4
+// Time past this isn't made up for, so the ring hardly moves while the program is suspended.
+const longest_tick = 1s
+
+const sample_period = 160ms
 const max_samples = 1000  // more than a terminal has columns
 
 pub type App {
@@ -36,7 +39,7 @@ pub type App {
 
   singers_at_scramble: Size = 1,
   songs_due: F64 = 0.0,  // from each bird
-  ticks: Int = 0,
+  time: Duration = 0s,   // of the last tick, or of the end of a pause
 }
   // Recovery is reported as soon as one bird may sing and no sooner, with the move that did it.
   claim match @recovered_after {
@@ -60,11 +63,12 @@ pub fn App.new(take run: Simulation) -> App {
   app
 }
 
-// Lets one tick of time pass. Clocks still move one at a time, but more birds make more moves.
-pub fn App.advance(edit self) {
+// Makes the moves that are due by `now`, so a tick that comes late makes more. Clocks still move
+// one at a time, but more birds make more moves.
+pub fn App.advance(edit self, now: Duration) {
   if @is_paused { return }
 
-  @songs_due += F64(@pace) * tick.float_seconds()
+  @songs_due += F64(@pace) * min(now - @time, longest_tick).float_seconds()
   for _ in 0..max_moves_per_tick {
     share = 1.0 / F64(@crowd())
     if @songs_due < share { break }
@@ -74,8 +78,8 @@ pub fn App.advance(edit self) {
 
   // What didn't fit in this tick is dropped, or it would keep the ring racing after a slowdown.
   @songs_due = min(@songs_due, 1.0)
-  @ticks += 1
-  if @ticks % ticks_per_sample == 0 { @sample_din() }
+  if now.ms() / sample_period.ms() > @time.ms() / sample_period.ms() { @sample_din() }
+  @time = now
 }
 
 // How many birds' songs the scheduler hands out. The unfair one walks the tokens round one by one,
@@ -93,7 +97,11 @@ pub fn App.step(edit self) {
   @sample_din()
 }
 
-pub fn App.toggle_pause(edit self) { @is_paused = not @is_paused }
+pub fn App.toggle_pause(edit self, now: Duration) {
+  @is_paused = not @is_paused
+  @time = now
+}
+
 pub fn App.speed_up(edit self) { @pace = min(@pace * 2, max_pace) }
 pub fn App.slow_down(edit self) { @pace = @pace.ceil_div(2) }
 pub fn App.switch_scheduler(edit self) { @run.scheduler.switch_policy() }

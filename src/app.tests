@@ -6,7 +6,7 @@ fn start(clocks: rule.Clocks, policy: Policy = :random) -> App {
 }
 
 fn App.wait(edit self, time: Duration) {
-  for _ in 0..time.ms() / tick.ms() { @advance() }
+  for _ in 0..time.ms() / tick.ms() { @advance(@time + tick) }
 }
 
 test "a thousand clocks are seen to thin out, and settle within seconds" {
@@ -43,8 +43,22 @@ test "the pace stays in its range" {
 test "a tick's work is limited, and the rest isn't owed" {
   var app = start(2000, :rounds)
   for _ in 0..30 { app.speed_up() }
-  app.advance()
+  app.advance(tick)
   expect app.run.moves == max_moves_per_tick and app.songs_due <= 1.0
+}
+
+test "an hour's suspension counts as a second" {
+  var app = start(1)
+  app.advance(1h)
+  app.advance(1h + tick)
+  expect app.run.moves == 1
+}
+
+test "the din is sampled as often when ticks are late" {
+  var app = start(12)
+  tick_ms = each(40, 100, 160)
+  for ms in tick_ms..=1600 by tick_ms { app.advance(Duration.from_ms(ms)) }
+  expect app.din.size == 11
 }
 
 test "a step pauses, and nothing else moves until the pause ends" {
@@ -52,7 +66,7 @@ test "a step pauses, and nothing else moves until the pause ends" {
   app.step()
   app.wait(1s)
   expect app.is_paused and app.run.moves == 1
-  app.toggle_pause()
+  app.toggle_pause(app.time)
   app.wait(1s)
   expect app.run.moves > 1
 }
@@ -73,7 +87,7 @@ test "recovery is reported just when one bird may sing" (clocks: FewClocks, acti
       :wait => app.wait(1s)
       :step => {
         app.step()
-        app.toggle_pause()
+        app.toggle_pause(app.time)
       }
       :scramble => app.scramble()
       :scramble_chosen => app.scramble_chosen()

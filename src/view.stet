@@ -74,7 +74,7 @@ fn status(state: App) -> Text {
 }
 
 fn handle_events(edit state: App) {
-  if not state.is_paused and ui.every("tick", app.tick) { state.advance() }
+  if not state.is_paused and ui.every("tick", app.tick) { state.advance(ui.elapsed()) }
 
   if ui.is_pressed(:char('s')) { state.scramble() }
   if ui.is_pressed(:char('x')) { state.scramble_chosen() }
@@ -83,7 +83,7 @@ fn handle_events(edit state: App) {
   if ui.is_pressed(:up) { state.turn_chosen(1) }
   if ui.is_pressed(:down) { state.turn_chosen(-1) }
 
-  if ui.is_pressed(:char(' ')) { state.toggle_pause() }
+  if ui.is_pressed(:char(' ')) { state.toggle_pause(ui.elapsed()) }
   if ui.is_pressed(:char('n')) { state.step() }
   if ui.is_pressed(:char('+')) or ui.is_pressed(:char('=')) { state.speed_up() }
   if ui.is_pressed(:char('-')) { state.slow_down() }
