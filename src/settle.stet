@@ -15,22 +15,21 @@ pub fn chart(edit run: Simulation, print: fn(Str)) {
 
   loudest = run.ring.singers.size
   print("moves".pad_start(moves_width) + "may sing".pad_start(singers_width))
-  print(row(run, loudest))
+  print(row(run.moves, run.ring.singers.size, loudest))
   while not run.ring.is_settled() {
     decreases run.ring.singers.size
     invariant every at in 0..run.moves { tokens.din(run.history[at]) > 1 }
 
     run.thin_to(run.ring.singers.size * 2 / 3)
-    print(row(run, loudest))
+    print(row(run.moves, run.ring.singers.size, loudest))
   }
 
   print("")
   print("One bird has the bellows after {run.moves.with_noun("move")}.")
 }
 
-fn row(run: Simulation, loudest: Size) -> Text {
-  singers = run.ring.singers.size
+fn row(moves: Int, singers: Size, loudest: Size) -> Text {
   notes = if loudest <= bar_width { singers } else { (singers * bar_width).ceil_div(loudest) }
-  moves_column = run.moves.with_commas().pad_start(moves_width)
+  moves_column = moves.with_commas().pad_start(moves_width)
   "{moves_column}{singers.with_commas().pad_start(singers_width)}  {"♪".repeat(notes)}"
 }

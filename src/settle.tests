@@ -32,3 +32,8 @@ test "each row is the din after that many moves" (clocks: SomeClocks, policy: Po
   expect due == dins.size
   expect lines.last() == "One bird has the bellows after {(dins.size - 1).with_noun("move")}."
 }
+
+// This is the second row of `settle -n 160000000 --seed 1`.
+test "a hundred million birds don't run into the count of moves" {
+  expect row(66_879_939, 106_666_666, 159_999_999).starts_with("     66,879,939 106,666,666  ♪")
+}
