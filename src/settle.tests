@@ -37,3 +37,11 @@ test "each row is the din after that many moves" (clocks: SomeClocks, policy: Po
 test "a hundred million birds don't run into the count of moves" {
   expect row(66_879_939, 106_666_666, 159_999_999).starts_with("     66,879,939 106,666,666  ♪")
 }
+
+test "a row's numbers can be read back, however many digits they have" {
+  moves = each(0, 999_999_999_999, Int.max_value())
+  singers = 10.pow(each(0..=9))
+  loudest = each(singers, 0xffff_fffe)
+  words = row(moves, singers, loudest).words().map(word => copy word)
+  expect words.size == 3 and number(words[0]) == moves and number(words[1]) == singers
+}
