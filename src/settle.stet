@@ -4,7 +4,7 @@ import ./tokens
 
 const bar_width = 40
 const moves_width = 15
-const singers_width = 11
+const min_singers_width = 11
 
 // Prints a row each time that the din has fallen by a third, so a large ring needs few more rows
 // than a small one.
@@ -14,7 +14,7 @@ pub fn chart(edit run: Simulation, print: fn(Str)) {
   claim tokens.settled_after(run.history, run.moves)
 
   loudest = run.ring.singers.size
-  print("moves".pad_start(moves_width) + "may sing".pad_start(singers_width))
+  print("moves".pad_start(moves_width) + "may sing".pad_start(singers_width(loudest)))
   print(row(run.moves, run.ring.singers.size, loudest))
   while not run.ring.is_settled() {
     decreases run.ring.singers.size
@@ -31,5 +31,9 @@ pub fn chart(edit run: Simulation, print: fn(Str)) {
 fn row(moves: Int, singers: Size, loudest: Size) -> Text {
   notes = if loudest <= bar_width { singers } else { (singers * bar_width).ceil_div(loudest) }
   moves_column = moves.with_commas().pad_start(moves_width)
-  "{moves_column}{singers.with_commas().pad_start(singers_width)}  {"♪".repeat(notes)}"
+  singers_column = singers.with_commas().pad_start(singers_width(loudest))
+  "{moves_column}{singers_column}  {"♪".repeat(notes)}"
 }
+
+// The din never grows, so this leaves a space before the number in every row.
+fn singers_width(loudest: Size) -> Size { max(min_singers_width, loudest.with_commas().size + 1) }
