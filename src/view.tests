@@ -198,3 +198,12 @@ test "the chart's newest bar is the din, on a logarithmic scale" {
     expect (F64(bar) - 16.0 * F64(1 + singers).ln() / F64(31).ln()).abs() < 1.0
   }
 }
+
+test "the chart shows the last bird of a hundred thousand" {
+  var terminal = open(100_000)
+  for _ in 0..10 { terminal.state.speed_up() }
+  for second in 1..=30 { terminal.state.advance(1s * second) }
+  screen = terminal.press("n")
+  expect screen.contains("Settled")
+  expect screen.lines()[chart_rows[1]].char_count() == "din ".size + terminal.state.din.size
+}
