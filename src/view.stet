@@ -33,15 +33,19 @@ pub fn show(edit state: App, seed: u64) {
     ui.label("clock {state.chosen + 1} holds {ring.counters[state.chosen]}")
   })
 
-  ui.row(gap: 1, () => {
-    ui.label("din", style: Style { dim: true })
-    levels = state.din.map(singers => loudness(singers))
-    ui.sparkline(levels, max_value: loudness(ring.shape.clocks), height: :fixed(2))
-  })
+  show_din(state.din, ring.shape.clocks)
 
   for line in keys { ui.label(line, style: Style { dim: true }) }
 
   handle_events(edit state)
+}
+
+fn show_din(din: [Size], clocks: Size) {
+  ui.row(gap: 1, () => {
+    ui.label("din", style: Style { dim: true })
+    levels = din.map(singers => loudness(singers))
+    ui.sparkline(levels, max_value: loudness(clocks), height: :fixed(2))
+  })
 }
 
 // The chart is logarithmic, as hearing is, so the last few birds of a thousand still show.

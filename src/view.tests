@@ -184,8 +184,8 @@ test "the status keeps the move that settled the ring, as the bellows goes on" {
 }
 
 // Returns the height of the chart's newest bar, in eighths of a row.
-fn newest_bar(screen: Str) -> Int {
-  rows = chart_rows.map(row => screen.lines()[row].char_list())
+fn newest_bar(screen: Str, at: [Int] = chart_rows) -> Int {
+  rows = at.map(row => screen.lines()[row].char_list())
   column = rows[1].size - 1
   rows.sum(row => " ▁▂▃▄▅▆▇█".char_list().find(row.get(column) else ' ') else panic("it's no bar"))
 }
@@ -206,4 +206,15 @@ test "the chart shows the last bird of a hundred thousand" {
   screen = terminal.press("n")
   expect screen.contains("Settled")
   expect screen.lines()[chart_rows[1]].char_count() == "din ".size + terminal.state.din.size
+}
+
+test "any din in any ring has a bar, of the right height" (clocks: Clocks, pick: u32) {
+  singers = each(1, 1 + pick % clocks, clocks)
+  var session = ui.Session.new((5, 2))
+  frame =
+    session.render((edit provider) => with ui.View = edit provider { show_din([singers], clocks) })
+
+  expect not frame.text().trim_prefix("din").is_blank()
+  bar = newest_bar(frame.text(), at: [0, 1])
+  expect (F64(bar) - 16.0 * F64(1 + singers).ln() / F64(1 + clocks).ln()).abs() < 1.0
 }
