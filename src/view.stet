@@ -10,6 +10,9 @@ const keys = [
   "space pause   n one move   +- speed   tab scheduler   q quit",
 ]
 
+const chart_height = 2
+const full_bar = 8 * chart_height  // A bar grows by eighths of a row.
+
 // This runs several times for each event, so the state changes only inside a handler.
 pub fn show(edit state: App, seed: u64) {
   claim before ui.label(text, _, _, _, _) {
@@ -43,14 +46,14 @@ pub fn show(edit state: App, seed: u64) {
 fn show_din(din: [Size], clocks: Size) {
   ui.row(gap: 1, () => {
     ui.label("din", style: Style { dim: true })
-    levels = din.map(singers => loudness(singers))
-    ui.sparkline(levels, max_value: loudness(clocks), height: :fixed(2))
+    bars = din.map(singers => bar_height(singers, clocks))
+    ui.sparkline(bars, max_value: full_bar, height: :fixed(chart_height))
   })
 }
 
-// The chart is logarithmic, as hearing is, so the last few birds of a thousand still show.
-fn loudness(singers: Size) -> Size {
-  (100.0 * F64(1 + singers).ln()).to_int() else panic("a logarithm is a small number")
+// The chart is logarithmic, as hearing is. A ring is never silent, so even its last bird has a bar.
+fn bar_height(singers: Size, clocks: Size) -> Size {
+  (full_bar * F64(1 + singers).ln() / F64(1 + clocks).ln()).to_int_clamped(1, full_bar)
 }
 
 fn status(state: App) -> Text {
