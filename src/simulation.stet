@@ -25,6 +25,9 @@ pub type Simulation {
   claim if @moves >= most_moves(@ring.shape.clocks) { @ring.singers.size == 1 }
   claim is_on_time(@ring.counters, @ring.shape.values, @moves)
 
+  // Not even a scramble changes the number of clocks or of values.
+  claim every method { @ring.shape == old @ring.shape }
+
 // Starts with every memory scrambled.
 pub fn Simulation.new(shape: Shape, policy: Policy, seed: u64) -> Simulation {
   claim result.ring.shape == shape and result.moves == 0
@@ -52,6 +55,9 @@ pub fn Simulation.scramble(edit self) {
 // Scrambles one clock's memory. Its counter always changes.
 pub fn Simulation.scramble_one(edit self, clock: Size) {
   require clock < @ring.shape.clocks
+  claim every other in 0..@ring.shape.clocks {
+    (@ring.counters[other] != (old @ring.counters)[other]) == (other == clock)
+  }
 
   @turn_counter(clock, 1 + @scrambler.below(@ring.shape.values - 1))
 }
@@ -59,6 +65,11 @@ pub fn Simulation.scramble_one(edit self, clock: Size) {
 // Turns one clock's counter forward or back by hand, which counts as a scramble.
 pub fn Simulation.turn_counter(edit self, clock: Size, amount: Int) {
   require clock < @ring.shape.clocks
+  claim @ring.counters[clock]
+    == ((old @ring.counters)[clock] + amount).floor_mod(@ring.shape.values)
+  claim every other in 0..@ring.shape.clocks {
+    other == clock or @ring.counters[other] == (old @ring.counters)[other]
+  }
 
   var counters = @ring.counters
   counters[clock] = u32((counters[clock] + amount).floor_mod(@ring.shape.values))
