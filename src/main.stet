@@ -82,6 +82,7 @@ fn run_settle(options: RunOptions) -> u8 {
   // The last line gives the move that left one bird, in a ring of the size that was asked for.
   claim any settle.chart(run, _) returned _ {
     run.ring.shape.clocks == options.clocks
+      and run.ring.shape.values == (options.values else (options.clocks + 1))
       and tokens.settled_after(run.history, run.moves)
       and last Console.print(line) returned _
       and line == "One bird has the bellows after {run.moves.with_noun("move")}."

@@ -13,6 +13,9 @@ pub fn chart(edit run: Simulation, print: fn(Str)) {
   claim run.ring.shape == old run.ring.shape
   claim tokens.settled_after(run.history, run.moves)
 
+  // It gets there from the scramble that it was given, with no reset.
+  claim (old run.history).is_prefix_of(run.history)
+
   loudest = run.ring.singers.size
   print("moves".pad_start(moves_width) + "may sing".pad_start(singers_width(loudest)))
   print(row(run.moves, run.ring.singers.size, loudest))

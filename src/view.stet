@@ -15,6 +15,10 @@ const full_bar = 8 * chart_height  // A bar grows by eighths of a row.
 
 // This runs several times for each event, so the state changes only inside a handler.
 pub fn show(edit state: App, seed: u64) {
+  // Nothing resets the ring or helps it along, unless the user presses a key to scramble it.
+  claim (old state.run.history).is_prefix_of(state.run.history)
+    or any ui.is_pressed(key, _, _) returned true { key is :char('s') | :char('x') | :up | :down }
+
   claim before ui.label(text, _, _, _, _) {
     if text.starts_with("Settled") { tokens.din(old state.run.ring.counters) == 1 }
   }
