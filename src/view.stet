@@ -19,6 +19,8 @@ pub fn show(edit state: App, seed: u64) {
   claim (old state.run.history).is_prefix_of(state.run.history)
     or any ui.is_pressed(key, _, _) returned true { key is :char('s') | :char('x') | :up | :down }
 
+  // The status is always shown, and no other label calls a noisy ring settled.
+  claim any ui.label(text, _, _, _, _) returned _ { text == status(old state) }
   claim before ui.label(text, _, _, _, _) {
     if text.starts_with("Settled") { tokens.din(old state.run.ring.counters) == 1 }
   }
