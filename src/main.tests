@@ -93,6 +93,25 @@ test "watch settles as settle does with that seed, and q quits" with scenarios {
   })
 }
 
+test "settle and watch run the ring that all of their options ask for" with scenarios {
+  policy = each(Policy.all)
+  options = "--clocks 20 --values 50 --scheduler {policy.name} --seed 7"
+  var run = Simulation.new(Shape { clocks: 20, values: 50 }, policy, 7)
+  run.thin_to(1)
+  with_tool(() => {
+    chart = run_command("settle {options}").stdout
+    expect chart.starts_with("20 clocks with 50 values, {policy.name} scheduler, seed 7\n")
+    expect chart.ends_with("after {run.moves} moves.\n")
+
+    process = start_command("watch {options}", has_terminal: true)
+    expect becomes_true(10s, () => screen(process).contains("Settled after {run.moves} moves."))
+    expect screen(process).starts_with("20 clocks with 50 values, seed 7 ")
+    expect screen(process).contains(" {policy.name} scheduler")
+    process.type_text("q")
+    expect process.wait_for_exit(1s) == 0
+  })
+}
+
 test "Ctrl-C isn't a success" with scenarios {
   with_tool(() => {
     process = start_command("watch", has_terminal: true)
