@@ -1,7 +1,9 @@
 // A simulation as it's watched: its pace, the clock that the user has chosen and the din so far.
 // This module knows nothing about the screen.
+must only panic explicitly
+
 import ./rule
-import ./simulation { Simulation }
+import ./simulation { Simulation, Turn }
 import ./tokens
 
 pub const tick = 40ms
@@ -41,6 +43,8 @@ pub type App {
   songs_due: F64 = 0.0,  // from each bird
   time: Duration = 0s,   // of the last tick, or of the end of a pause
 }
+  claim @chosen < @run.ring.shape.clocks
+
   // Recovery is reported as soon as one bird may sing and no sooner, with the move that did it.
   claim match @recovered_after {
     some(moves) => tokens.settled_after(@run.history, moves)
@@ -124,7 +128,7 @@ pub fn App.scramble_chosen(edit self) {
   @start_recovery()
 }
 
-pub fn App.turn_chosen(edit self, amount: Int) {
+pub fn App.turn_chosen(edit self, amount: Turn) {
   @run.turn_counter(@chosen, amount)
   @recovered_after = recovery_at_scramble(@run)
   @start_recovery()

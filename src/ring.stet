@@ -1,5 +1,7 @@
 // A ring of clocks. It keeps a list of the clocks that may sing, and mends that list after each
 // move, so that nothing has to search the ring.
+must only panic explicitly
+
 import ./rule { Shape }
 import ./tokens { din, is_entitled, is_move, is_ring, successor }
 

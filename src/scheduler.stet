@@ -1,5 +1,7 @@
 // Chooses which of the clocks that may sing goes next. A scheduler only picks a slot in the ring's
 // list of singers, so it can't move a clock that the rule doesn't allow.
+must only panic explicitly
+
 import random
 
 pub type Policy =

@@ -1,4 +1,6 @@
 // Runs a scrambled ring at full speed, and charts the din as it thins.
+must only panic explicitly
+
 import ./simulation { Simulation }
 import ./tokens
 

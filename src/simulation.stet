@@ -1,10 +1,15 @@
 // A ring that's run by a scheduler and can be scrambled. One seed decides all that happens.
+must only panic explicitly
+
 import random
 import ./recovery { is_on_time, most_moves }
 import ./ring { Ring }
 import ./rule { Shape }
 import ./scheduler { Policy, Scheduler }
 import ./tokens
+
+// How far to turn a counter. This can take any counter to any value.
+pub type Turn = Int where -0xffff_ffff < it < 0xffff_ffff
 
 pub type Simulation {
   pub readonly ring: Ring,
@@ -63,7 +68,7 @@ pub fn Simulation.scramble_one(edit self, clock: Size) {
 }
 
 // Turns one clock's counter forward or back by hand, which counts as a scramble.
-pub fn Simulation.turn_counter(edit self, clock: Size, amount: Int) {
+pub fn Simulation.turn_counter(edit self, clock: Size, amount: Turn) {
   require clock < @ring.shape.clocks
   claim @ring.counters[clock]
     == ((old @ring.counters)[clock] + amount).floor_mod(@ring.shape.values)
