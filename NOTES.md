@@ -1,7 +1,9 @@
 # Notes
 
 ## Open questions
-- SPEC.md doesn't say what a token is. Here it's a clock's right to sing, so a ring has settled as soon as exactly one clock may sing. That can happen while its counters still hold two unrelated values, as in 5 5 2 2.
+- SPEC.md doesn't say what a token is. Here it's a clock's right to sing, so a ring has settled as soon as exactly one clock may sing. That can happen while its counters still hold two unrelated values, as in 5 5 2 2. The alternative is to wait until they hold only what a run from equal counters could, which takes up to one more lap.
+- Should `watch` give up rows of its picture to show its text whole? The heading and the status have one row each, and what doesn't fit ends in `…`. That can hide the seed or the chosen counter: at 60 columns for any ring, and at 80 for a very large one.
+- Should a ring that's too large for memory be refused? `--clocks` allows about four billion, which takes 52 GB, and nothing warns of that.
 
 ## What must always hold
 1. A clock sings only when Dijkstra's rule lets it, and then it changes its own counter and no other.
@@ -21,4 +23,4 @@
 - `watch` draws houses if they fit, then bare counters, and then a band. The first clock is at the top and the rest follow clockwise, and only a house has the `*`. In a band, one ♪ may stand for several birds, a cell has the color of its first clock, and `+` is the chosen clock. There are 16 colors, so different counters can share one. Its chart of the din is logarithmic, and even one bird has a bar.
 - `settle` prints a row each time that the din has fallen by a third.
 - `check` refuses a ring with more than a billion states.
-- The exit code is 2 for a bad command line or a ring that's too large to check, 1 if `watch` has no terminal or `check` finds a flaw, and 130 after Ctrl-C.
+- The exit code is 2 for a bad command line or a ring that's too large to check, 1 if `watch` has no terminal or `check` finds a flaw, 101 if the output can't be written, 141 if its pipe is closed, and 130 after Ctrl-C.

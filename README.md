@@ -60,14 +60,18 @@ eligible clock is picked:
   has the argument.
 - After that, each move hands the bellows to the next clock in the ring, and to no other.
 - A move ends, and allocates no memory.
+- A scramble keeps the numbers of clocks and values. Scrambling or turning one clock changes no other.
+- No index, sum or size can crash the code that runs, paces and scrambles it, short of 2⁶³ moves.
 
 These hold for what you're told, with moves counted from the last scramble:
 
 - `settle` stops at the first move that leaves one bird, and its last line gives that move's number.
+  It never resets the ring once the chart has begun.
 - The status in `watch` says "Settled" just when one bird may sing. It then names that bird, and the
   move that first left one. Otherwise it gives the true numbers of birds and of moves. No other label
   starts with "Settled" while two birds may sing.
-- In `watch`, the ring changes only by its own moves and by the three ways to scramble it.
+- Once `watch` is on the screen, the ring changes only by its own moves, unless you press `s`, `x`,
+  `↑` or `↓`.
 - `check` refuses a ring just when it has over a billion states, and never reports a flaw that
   isn't there. Its counts of states and of settled states are exact. No schedule from any state takes
   more moves than it reports, and the slowest start can take that many. Its other sentences are rules
@@ -75,11 +79,11 @@ These hold for what you're told, with moves counted from the last scramble:
 
 ## Where the proofs stop
 
-- The proofs about `watch` end at the text that's handed to the screen library. The picture, the
-  colors and the keys have none.
+- The proofs about `watch` end at the text that's handed to the screen library. The picture and the
+  colors have none, and nor does what each key does, apart from which ones may scramble.
 - For `check`, they cover the figures and that the report is printed, but not its wording.
-- Apart from a ring's single move, they don't rule out a crash. Some indexes and sums are checked at
-  run time, and so is a ring's size when it's made. They also assume that memory doesn't run out.
+- They don't rule out a crash in the command line, the drawing, `check` or a library, where some
+  indexes and sums are checked at run time. They also assume that memory doesn't run out.
 
 ## What's only tested
 
@@ -90,6 +94,7 @@ These hold for what you're told, with moves counted from the last scramble:
   longer in a larger ring.
 - That the picture is the real ring. Tests read each clock's counter, bird, roof, color and place
   back from it, and compare the screen with the ring after generated keys.
+- That `watch` keeps its speed when frames are slow, up to a second each.
 - That both charts of the din are true, and that the keys and options work.
 - That scrambles are random, and that each scheduler picks as described.
 - That `check` would find a flaw if the rule had one. It's given every rule on four values that's one
