@@ -46,6 +46,7 @@ test "any moves match the model" (first: u8, others: List<u8>, spare: Spare, pic
   var ring = ring_of(counters, values)
   expect ring.singers == model.singers(counters)
 
+  clocks = List.filled_by(counters.size, clock => u32(clock))
   for pick in picks {
     before = ring.singers.size
     slot = pick % before
@@ -56,6 +57,6 @@ test "any moves match the model" (first: u8, others: List<u8>, spare: Spare, pic
     expect ring.counters == counters and ring.singers.sorted() == singers
     expect 1 <= ring.singers.size <= before
     expect ring.is_settled() == (singers.size == 1)
-    for clock in 0..counters.size { expect ring.may_sing(clock) == singers.has(u32(clock)) }
+    expect clocks.filter(clock => ring.may_sing(clock)) == singers
   }
 }
