@@ -53,6 +53,15 @@ test "a ring needs a clock, and more values than clocks" with scenarios {
   })
 }
 
+test "watch and settle refuse more than a million clocks" with scenarios {
+  too_many = refusal("--clocks must be 1 to 1000000")
+  with_tool(() => {
+    expect run_command("watch -n 1000001") == too_many
+    expect run_command("watch -n 10000000 -k 4294967295 --scheduler unfair") == too_many
+    expect run_command("settle --clocks 1000001 --seed 1") == too_many
+  })
+}
+
 test "check reports on every state" with scenarios {
   expected = """
     4 clocks with 5 values: tried every move from all 625 states.
