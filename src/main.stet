@@ -13,6 +13,9 @@ import ./simulation { Simulation }
 import ./tokens
 import ./view
 
+// Nothing ever starts a ring that's too large to hold, or to scramble as fast as a key repeats.
+claim before Simulation.new(shape, _, _) { shape.clocks <= 1_000_000 }
+
 // Simulates a ring of cuckoo clocks that recovers from any scramble of their memories.
 type Command =
   | watch(RunOptions)    // watch the birds, and scramble them from the keyboard
