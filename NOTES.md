@@ -3,7 +3,6 @@
 ## Open questions
 - SPEC.md doesn't say what a token is. Here it's a clock's right to sing, so a ring has settled as soon as exactly one clock may sing. That can happen while its counters still hold two unrelated values, as in 5 5 2 2. The alternative is to wait until they hold only what a run from equal counters could, which takes up to one more lap.
 - Should `watch` give up rows of its picture to show its text whole? The heading and the status have one row each, and what doesn't fit ends in `…`. That can hide the seed or the chosen counter: at 60 columns for any ring, and at 80 for a very large one.
-- Should a ring that's too large for memory be refused? `--clocks` allows about four billion, which takes 52 GB, and nothing warns of that.
 
 ## What must always hold
 1. A clock sings only when Dijkstra's rule lets it, and then it changes its own counter and no other.
@@ -15,7 +14,7 @@
 7. The ring that I'm shown is the real one: it's never called settled while two birds may sing.
 
 ## Other rules
-- A ring may have just one clock, which is its own predecessor. Counters have 32 bits, which limits the clocks and the values to about four billion. A ring takes 12 bytes a clock, and `watch` keeps a few copies.
+- A ring may have just one clock, which is its own predecessor. Counters have 32 bits, which limits the values to about four billion. A ring takes 12 bytes a clock, and `watch` keeps a few copies.
 - Every run starts scrambled. With the same seed and options, `watch` makes the same moves as `settle` until the user scrambles or switches the scheduler.
 - Clocks are numbered from 1 on the screen, and counters run from 0.
 - Turning a counter by hand counts as a scramble, so the count of moves starts again. Scrambling one clock always changes its counter.
@@ -23,4 +22,4 @@
 - `watch` draws houses if they fit, then bare counters, and then a band. The first clock is at the top and the rest follow clockwise, and only a house has the `*`. In a band, one ♪ may stand for several birds, a cell has the color of its first clock, and `+` is the chosen clock. There are 16 colors, so different counters can share one. Its chart of the din is logarithmic, and even one bird has a bar.
 - `settle` prints a row each time that the din has fallen by a third.
 - `check` refuses a ring with more than a billion states.
-- The exit code is 2 for a bad command line or a ring that's too large to check, 1 if `watch` has no terminal or `check` finds a flaw, 101 if the output can't be written, 141 if its pipe is closed, and 130 after Ctrl-C.
+- The exit code is 2 for a bad command line or a ring that's too large to run or to check, 1 if `watch` has no terminal or `check` finds a flaw, 101 if the output can't be written, 141 if its pipe is closed, and 130 after Ctrl-C.

@@ -29,8 +29,9 @@ In `watch`, a ♪ marks each bird that may sing, and equal counters share a colo
 | tab | switches the scheduler |
 | `q` | quits |
 
-`--values` sets how many values a counter has, and `--seed` repeats a run. `--scheduler` is `random`,
-`rounds`, which goes round the waiting birds, or `unfair`, which favors one token while it lasts.
+`watch` and `settle` take at most 1,000,000 clocks. `--values` sets how many values a counter has,
+and `--seed` repeats a run. `--scheduler` is `random`, `rounds`, which goes round the waiting birds,
+or `unfair`, which favors one token while it lasts.
 The `settle` example prints:
 
     12 clocks with 13 values, random scheduler, seed 4
@@ -62,6 +63,7 @@ eligible clock is picked:
 - A move ends, and allocates no memory.
 - A scramble keeps the numbers of clocks and values. Scrambling or turning one clock changes no other.
 - No index, sum or size can crash the code that runs, paces and scrambles it, short of 2⁶³ moves.
+- It never has more than a million clocks. The message that refuses a larger one is only tested.
 
 These hold for what you're told, with moves counted from the last scramble:
 
@@ -90,7 +92,7 @@ These hold for what you're told, with moves counted from the last scramble:
 - That a move takes the same work in a ring of any size. test/work.py counts instructions under
   valgrind, and fails if a move takes a tenth more in a ring that's 10 times as large (`settle`, under
   each scheduler) or 100 times (`watch`, before and after it settles). It's skipped without valgrind.
-  test/settle.sh also times rings of up to 300,000 clocks. Drawing a frame and scrambling do take
+  test/settle.sh also times rings of up to a million clocks. Drawing a frame and scrambling do take
   longer in a larger ring.
 - That the picture is the real ring. Tests read each clock's counter, bird, roof, color and place
   back from it, and compare the screen with the ring after generated keys.

@@ -24,8 +24,13 @@ type Command =
 
 Command is cli.Cli
 
+// In a larger ring, the keys would have to wait for each scramble.
+const max_run_clocks = 1_000_000
+
+type RunClocks = Int where 1 <= it <= max_run_clocks
+
 data RunOptions {
-  clocks: Clocks = 12,          // how many clocks are in the ring
+  clocks: RunClocks = 12,       // how many clocks are in the ring
   values: Values?,              // how many values a counter has, if not one more than the clocks
   scheduler: Policy = :random,  // how the next bird is chosen
   seed: u64?,                   // repeat the run that had this seed
@@ -140,8 +145,18 @@ fn findings(shape: Shape, report: every_state.Report) -> Text {
     """
 }
 
+// By itself, cli doesn't name the limit if the number is too large for an Int.
+fn report_usage(e: cli.Error) -> u8 {
+  if e.reason is :invalid and e.name == "--clocks" and e.command != "check" {
+    return cli.report(cli.invalid("cuckoo", "--clocks must be 1 to {max_run_clocks}"))
+  }
+
+  cli.report(e)
+}
+
 fn main() -> u8 {
-  command = cli.read<Command>("cuckoo") catch e { return cli.report(e) }
+  command = cli.read<Command>("cuckoo") catch e { return report_usage(e) }
+
   match command {
     :watch(options) => run_watch(options)
     :settle(options) => run_settle(options)

@@ -46,7 +46,7 @@ test "the seed that's printed repeats the run" with scenarios {
 
 test "a ring needs a clock, and more values than clocks" with scenarios {
   with_tool(() => {
-    expect run_command("settle -n 0") == refusal("--clocks must be 1 to 4294967294")
+    expect run_command("settle -n 0") == refusal("--clocks must be 1 to 1000000")
     expect run_command("settle -n 5 -k 5") == refusal("--values must be more than --clocks")
     expect run_command("settle -n 5 -k 6").exit_code == 0
     expect run_command("settle -n 1").stdout.ends_with("after 0 moves.\n")
@@ -59,6 +59,31 @@ test "watch and settle refuse more than a million clocks" with scenarios {
     expect run_command("watch -n 1000001") == too_many
     expect run_command("watch -n 10000000 -k 4294967295 --scheduler unfair") == too_many
     expect run_command("settle --clocks 1000001 --seed 1") == too_many
+    expect run_command("settle -n 99999999999999999999") == too_many
+  })
+}
+
+test "the help of watch and settle gives their limit" with scenarios {
+  command = each("watch", "settle")
+  with_tool(() => {
+    expect run_command("{command} --help").stdout.contains("in the ring (1 to 1000000)")
+  })
+}
+
+test "a million clocks are accepted, and so are four billion values" with scenarios {
+  expected = """
+    1 clock with 4,294,967,295 values, random scheduler, seed 1
+
+              moves   may sing
+                  0          1  ♪
+
+    One bird has the bellows after 0 moves.
+
+    """
+  with_tool(() => {
+    result = run_command("watch -n 1000000")
+    expect result.exit_code == 1 and result.stdout == "" and result.stderr.contains("terminal")
+    expect run_command("settle -n 1 -k 4294967295 --seed 1") == CommandResult { stdout: expected }
   })
 }
 
@@ -80,9 +105,12 @@ test "check reports on every state" with scenarios {
 test "check refuses too few values and too many states" with scenarios {
   with_tool(() => {
     expect run_command("check -n 5 -k 5") == refusal("--values must be more than --clocks")
-    expect run_command("check -n 10") == CommandResult {
-      exit_code: 2,
-      stderr: "cuckoo: that ring has over a billion states, which is too many to try\n",
+    expect run_command("check -n 0") == refusal("--clocks must be 1 to 4294967294")
+    for clocks in [10, 1_000_001] {
+      expect run_command("check -n {clocks}") == CommandResult {
+        exit_code: 2,
+        stderr: "cuckoo: that ring has over a billion states, which is too many to try\n",
+      }
     }
   })
 }

@@ -1,7 +1,8 @@
 // Dijkstra's token rule, as one clock sees it. A clock knows only whether it's the first, its own
 // counter and its predecessor's.
 
-// Counters and the positions of clocks are kept in 32 bits, which is the only limit on a ring.
+// Counters and the positions of clocks are kept in 32 bits. Each command has a lower limit on
+// clocks.
 pub type Clocks = Int where 1 <= it < 0xffff_ffff
 pub type Values = Int where 2 <= it <= 0xffff_ffff
 

@@ -33,7 +33,7 @@ test "each row is the din after that many moves" (clocks: SomeClocks, policy: Po
   expect lines.last() == "One bird has the bellows after {(dins.size - 1).with_noun("move")}."
 }
 
-// This is the second row of `settle -n 160000000 --seed 1`.
+// This is the second row for 160 million clocks, though the command line allows fewer.
 test "a hundred million birds don't run into the count of moves" {
   expect row(66_879_939, 106_666_666, 159_999_999).starts_with("     66,879,939 106,666,666  ♪")
 }

@@ -17,3 +17,6 @@ done
 settles_within 30 --clocks 300000 --scheduler random
 settles_within 30 --clocks 15000 --scheduler rounds
 settles_within 30 --clocks 15000 --scheduler unfair
+
+# The largest ring takes about ten seconds.
+settles_within 120 --clocks 1000000 --values 4294967295
