@@ -1,17 +1,23 @@
 import ./model
 import ./ring { Ring }
-import ./rule { Clocks, Shape }
+import ./rule { Clocks, Shape, Values }
 import ./simulation { Simulation }
 
-type Terminal { state: App, session: ui.Session }
+type Terminal { state: App, seed: u64, session: ui.Session }
 
-fn open(clocks: Clocks, columns: Int = 80, rows: Int = 24) -> Terminal {
-  run = Simulation.new(Shape { clocks, values: clocks + 1 }, :random, 3)
-  Terminal { state: App.new(run), session: ui.Session.new((columns, rows)) }
+fn open(
+  clocks: Clocks,
+  columns: Int = 80,
+  rows: Int = 24,
+  values: Values? = none,
+  seed: u64 = 3,
+) -> Terminal {
+  run = Simulation.new(Shape { clocks, values: values else (clocks + 1) }, :random, seed)
+  Terminal { state: App.new(run), seed, session: ui.Session.new((columns, rows)) }
 }
 
 fn Terminal.frame(edit self) -> tui.Frame {
-  @session.render((edit provider) => with ui.View = edit provider { show(edit @state, 3) })
+  @session.render((edit provider) => with ui.View = edit provider { show(edit @state, @seed) })
 }
 
 // Returns the text on the screen after these keys.
@@ -217,4 +223,57 @@ test "any din in any ring has a bar, of the right height" (clocks: Clocks, pick:
   expect not frame.text().trim_prefix("din").is_blank()
   bar = newest_bar(frame.text(), at: [0, 1])
   expect (F64(bar) - 16.0 * F64(1 + singers).ln() / F64(1 + clocks).ln()).abs() < 1.0
+}
+
+// Joins the words, as a reader does from one row to the next.
+fn as_read(rows: Str) -> Text { rows.words().list().join(" ") }
+
+test "a projector's narrow window shows all of the text" {
+  var terminal = open(4, each(60, 40), 20, seed: 123456)
+  first = terminal.press("")
+  expect first.contains("seed 123456") and first.contains("random scheduler, speed 1")
+  expect first.contains("↑↓ turn its counter") and first.contains("q quit")
+
+  settled = terminal.wait(1s)
+  bird = model.singers(terminal.counters())[0] + 1
+  expect settled.contains("Settled after 1 move.")
+  expect as_read(settled).contains("Settled after 1 move. Bird {bird} has the bellows.")
+  expect settled.contains("clock 1 holds {terminal.counters()[0]}")
+  expect not first.contains("…") and not settled.contains("…")
+}
+
+test "the largest ring and seed are shown unbroken, with a picture" {
+  var terminal = open(1_000_000, 40, 20, values: 4294967295, seed: 18446744073709551615)
+  screen = terminal.press("")
+  for number in ["1,000,000 clocks", "4,294,967,295", "18446744073709551615"] {
+    expect screen.contains(number)
+  }
+
+  expect screen.contains("♪") and screen.contains("=<((((((") and not screen.contains("…")
+}
+
+// Returns the column and the row of the bellows' nozzle.
+fn bellows_place(screen: Str) -> (Int, Int) {
+  row = screen.lines().find_where(line => line.contains("=<")) else panic("there's no bellows")
+  (screen.lines()[row].cut_text("=<").0.char_count(), row)
+}
+
+test "the bellows stays in one place, until the window is resized" {
+  var terminal = open(12, 60, 20, seed: 123456)
+  place = bellows_place(terminal.press(""))
+  while not terminal.state.run.ring.is_settled() {
+    expect bellows_place(terminal.wait(app.tick)) == place
+  }
+
+  for key in ["s", "\x1b[D", "\t", " "] { expect bellows_place(terminal.press(key)) == place }
+  for _ in 0..10 { expect bellows_place(terminal.press("+")) == place }
+
+  terminal.session.resize((80, 24))
+  screen = terminal.press("")
+  rows = screen.lines()
+  expect as_read(rows[0]) == "12 clocks with 13 values, seed 123456 rounds scheduler, paused"
+  expect rows[status_row].contains("after 0 moves.") and rows[status_row].contains("clock 12 holds")
+  expect rows[22] == "s scramble all   ←→ choose a clock   x scramble it   ↑↓ turn its counter"
+  expect rows[23] == "space pause   n one move   +- speed   tab scheduler   q quit"
+  expect screen.count(".-^-.") == 11 and screen.count(".-*-.") == 1
 }
