@@ -277,3 +277,87 @@ test "the bellows stays in one place, until the window is resized" {
   expect rows[23] == "space pause   n one move   +- speed   tab scheduler   q quit"
   expect screen.count(".-^-.") == 11 and screen.count(".-*-.") == 1
 }
+
+const key_help: [Str] = [
+  "s scramble all",
+  "←→ choose a clock",
+  "x scramble it",
+  "↑↓ turn its counter",
+  "space pause",
+  "n one move",
+  "+- speed",
+  "tab scheduler",
+  "q quit",
+]
+
+// Checks that the screen has each text whole, with the picture between them and nothing else.
+// Returns the picture's first row, and the row after its last.
+fn Terminal.read_everything(edit self) -> (Int, Int) {
+  frame = @frame()
+  screen = frame.text()
+  rows = screen.lines()
+  run = @state.run
+  top = 1 + (rows.find_where(row => row.contains("scheduler")) else panic("no scheduler"))
+  end = rows.find_where(row => row.contains(" may ") or row.starts_with("Settled"))
+    else panic("no status")
+  chart = rows.find_where(row => row.starts_with("din ")) else panic("no chart")
+
+  speed = if @state.is_paused { "paused" } else { "speed {@state.pace.with_commas()}" }
+  expect as_read(rows[..top].join("\n"))
+    == "{run.ring.shape}, seed {@seed} {run.scheduler.policy.name} scheduler, {speed}"
+  expect as_read(rows[end..chart].join("\n"))
+    == "{status(@state)} clock {@state.chosen + 1} holds {run.ring.counters[@state.chosen]}"
+  expect rows[chart + 2..].flat_map(row => row.split_text("   ").list()) == key_help
+
+  // The picture has the rows that are left, apart from one that the status may grow into.
+  expect rows.size == frame.rows and end - top >= 8
+  expect (rows[..top] + rows[end..chart]).count(row => row.is_blank()) <= 1
+
+  var expected = tui.Frame.new((frame.columns, end - top))
+  picture.draw(edit expected, run.ring, @state.chosen, run.moves)
+  expect frame.runs()[top..end] == expected.runs()
+  (top, end)
+}
+
+type Columns = Int where 40 <= it <= 130
+type Rows = Int where 20 <= it <= 26
+type FewInputs = List<Input> where it.size <= 6
+
+// Each of these has as many digits as its own bits say, so that all lengths come up.
+data Start { clocks: u8, values: u32, seed: u64 }
+
+fn Start.open(self, columns: Columns, rows: Rows) -> Terminal {
+  clocks = 1 + ((4 * Int(@clocks)) >> (@clocks % 8))
+  values = max(clocks + 1, Int(@values >> (@values % 32)))
+  open(clocks, columns, rows, values, @seed >> (@seed % 64))
+}
+
+test "from 40 by 20 up, all of the text can be read, and the picture stays where it is" (
+  start: Start,
+  columns: Columns,
+  rows: Rows,
+  inputs: FewInputs,
+) {
+  var terminal = start.open(columns, rows)
+  place = terminal.read_everything()
+
+  // The speed gets as long as it can, and the ring settles.
+  terminal.session.send_keys("+".repeat(20))
+  expect terminal.read_everything() == place
+  terminal.session.advance(app.tick)
+  expect terminal.read_everything() == place and terminal.state.run.ring.is_settled()
+
+  for input in inputs {
+    terminal.session.send_keys(input.keys)
+    expect terminal.read_everything() == place
+  }
+}
+
+test "the largest ring's text can be read, as its window is resized" {
+  var terminal = open(1_000_000, values: 4294967295, seed: u64.max_value())
+  _ = terminal.press("+++\x1b[D")
+  for columns in 40..=110 by 5 {
+    terminal.session.resize((columns, 20))
+    _ = terminal.read_everything()
+  }
+}
