@@ -2,7 +2,6 @@
 
 ## Open questions
 - SPEC.md doesn't say what a token is. Here it's a clock's right to sing, so a ring has settled as soon as exactly one clock may sing. That can happen while its counters still hold two unrelated values, as in 5 5 2 2. The alternative is to wait until they hold only what a run from equal counters could, which takes up to one more lap.
-- Should `watch` give up rows of its picture to show its text whole? The heading and the status have one row each, and what doesn't fit ends in `…`. That can hide the seed or the chosen counter: at 60 columns for any ring, and at 80 for a very large one.
 
 ## What must always hold
 1. A clock sings only when Dijkstra's rule lets it, and then it changes its own counter and no other.
@@ -12,6 +11,8 @@
 5. From then on exactly one bird has the bellows, and each takes its turn in order.
 6. A move takes the same work in a ring of any size, so a thousand clocks settle within seconds.
 7. The ring that I'm shown is the real one: it's never called settled while two birds may sing.
+8. In a window of 40 by 20 or more, I can read all of the text, and it never covers the picture.
+9. The picture doesn't jump about while the class watches it: its place and size change only when the window's size does.
 
 ## Other rules
 - A ring may have just one clock, which is its own predecessor. Counters have 32 bits, which limits the values to about four billion. A ring takes 12 bytes a clock, and `watch` keeps a few copies.
@@ -19,6 +20,7 @@
 - Clocks are numbered from 1 on the screen, and counters run from 0.
 - Turning a counter by hand counts as a scramble, so the count of moves starts again. Scrambling one clock always changes its counter.
 - The speed in `watch` is how often each entitled bird sings in a second, from 1 to a million, so a loud ring makes more moves than a quiet one. `unfair` is hurried while the ring is unsettled. A terminal that's slow to draw gets fewer frames at the same speed, but one frame makes at most a second's moves, and at most a million.
+- In `watch`, two texts go on separate rows unless they'd fit side by side at their longest, for that ring and seed. One that's still too wide breaks at a space, and a key stays with what it does. The status keeps the rows that it could ever need, so one may be blank. Under 40 columns or 20 rows, nothing wraps, and what doesn't fit ends in `…`.
 - `watch` draws houses if they fit, then bare counters, and then a band. The first clock is at the top and the rest follow clockwise, and only a house has the `*`. In a band, one ♪ may stand for several birds, a cell has the color of its first clock, and `+` is the chosen clock. There are 16 colors, so different counters can share one. Its chart of the din is logarithmic, and even one bird has a bar.
 - `settle` prints a row each time that the din has fallen by a third.
 - `check` refuses a ring with more than a billion states.

@@ -17,7 +17,8 @@ copies it.
     out/cuckoo settle --clocks 12 --seed 4              # full speed, printed as a chart
     out/cuckoo check --clocks 6                         # tries every state and every schedule
 
-In `watch`, a ♪ marks each bird that may sing, and equal counters share a color.
+In `watch`, a ♪ marks each bird that may sing, and equal counters share a color. In a window of at
+least 40 columns and 20 rows, all of the text is shown, and the picture has the rows that are left.
 
 | Key | What it does |
 |-|-|
@@ -70,7 +71,7 @@ These hold for what you're told, with moves counted from the last scramble:
 - `settle` stops at the first move that leaves one bird, and its last line gives that move's number.
   It never resets the ring once the chart has begun.
 - The status in `watch` says "Settled" just when one bird may sing. It then names that bird, and the
-  move that first left one. Otherwise it gives the true numbers of birds and of moves. No other label
+  move that first left one. Otherwise it gives the true numbers of birds and of moves. No other text
   starts with "Settled" while two birds may sing.
 - Once `watch` is on the screen, the ring changes only by its own moves, unless you press `s`, `x`,
   `↑` or `↓`.
@@ -96,6 +97,8 @@ These hold for what you're told, with moves counted from the last scramble:
   longer in a larger ring.
 - That the picture is the real ring. Tests read each clock's counter, bird, roof, color and place
   back from it, and compare the screen with the ring after generated keys.
+- That from 40 by 20 up, the text is whole and clear of the picture, and the picture stays put. Tests
+  read the whole screen back for generated rings, seeds, windows and keys, and for the largest ring.
 - That `watch` keeps its speed when frames are slow, up to a second each.
 - That both charts of the din are true, and that the keys and options work.
 - That scrambles are random, and that each scheduler picks as described.

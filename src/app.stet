@@ -12,7 +12,7 @@ pub const tick = 40ms
 // the time that the din takes to thin, so one pace suits both.
 type Pace = Int where 1 <= it <= max_pace
 
-const max_pace = 1_000_000
+pub const max_pace = 1_000_000
 const seconds_per_lap = 5
 
 // A ring this small starts at the slowest pace, so that a class can follow each move.

@@ -2,13 +2,24 @@
 import extra/term_ui as ui
 import extra/tui { Style }
 import ./app { App }
+import ./captions { Room }
 import ./picture
+import ./rule { Shape }
+import ./scheduler { Policy }
 import ./tokens
 
-const keys = [
-  "s scramble all   ←→ choose a clock   x scramble it   ↑↓ turn its counter",
-  "space pause   n one move   +- speed   tab scheduler   q quit",
+// A smaller window cuts its text, since wrapping it could leave no picture.
+const min_columns = 40
+const min_rows = 20
+
+const ring_keys: [Str] = [
+  "s scramble all",
+  "←→ choose a clock",
+  "x scramble it",
+  "↑↓ turn its counter",
 ]
+
+const run_keys: [Str] = ["space pause", "n one move", "+- speed", "tab scheduler", "q quit"]
 
 const chart_height = 2
 const full_bar = 8 * chart_height  // A bar grows by eighths of a row.
@@ -19,35 +30,57 @@ pub fn show(edit state: App, seed: u64) {
   claim (old state.run.history).is_prefix_of(state.run.history)
     or any ui.is_pressed(key, _, _) returned true { key is :char('s') | :char('x') | :up | :down }
 
-  // The status is always shown, and no other label calls a noisy ring settled.
-  claim any ui.label(text, _, _, _, _) returned _ { text == status(old state) }
+  // No text calls a noisy ring settled.
   claim before ui.label(text, _, _, _, _) {
     if text.starts_with("Settled") { tokens.din(old state.run.ring.counters) == 1 }
   }
 
-  ring = state.run.ring
-  ui.row(gap: 2, () => {
-    ui.label("{ring.shape}, seed {seed}", style: Style { bold: true })
-    ui.spacer()
-    speed = if state.is_paused { "paused" } else { "speed {state.pace.with_commas()}" }
-    ui.label("{state.run.scheduler.policy.name} scheduler, {speed}")
+  claim before ui.text(text, _, _, _) {
+    if text.starts_with("Settled") { tokens.din(old state.run.ring.counters) == 1 }
+  }
+
+  // The status is always shown. Only the first run, which measures the window, draws nothing.
+  claim ui.with_size called
+
+  ui.with_size((columns, rows) => {
+    claim (any ui.label(text, _, _, _, _) returned _ { text == status(state) })
+      or any ui.text(text, _, _, _) returned _ { text == status(state) }
+
+    width = if columns >= min_columns and rows >= min_rows { columns } else { Size.max_items() }
+    ring = state.run.ring
+
+    heading = "{ring.shape}, seed {seed}"
+    pacing = pacing_text(state.run.scheduler.policy, state.pace, state.is_paused)
+    captions.show_pair(heading, Style { bold: true }, pacing, heading_room(heading, width))
+
+    ui.canvas((edit frame) => picture.draw(edit frame, ring, state.chosen, state.run.moves))
+
+    mood = Style { color: if ring.is_settled() { :green } else { :red }, bold: true }
+    chosen = chosen_text(state.chosen, ring.counters[state.chosen])
+    captions.show_pair(status(state), mood, chosen, status_room(ring.shape, width))
+
+    show_din(state.din, ring.shape.clocks)
+
+    captions.show_keys(ring_keys, width)
+    captions.show_keys(run_keys, width)
   })
-
-  ui.canvas((edit frame) => picture.draw(edit frame, ring, state.chosen, state.run.moves))
-
-  mood = Style { color: if ring.is_settled() { :green } else { :red }, bold: true }
-  ui.row(gap: 2, () => {
-    ui.label(status(state), style: mood)
-    ui.spacer()
-    ui.label("clock {state.chosen + 1} holds {ring.counters[state.chosen]}")
-  })
-
-  show_din(state.din, ring.shape.clocks)
-
-  for line in keys { ui.label(line, style: Style { dim: true }) }
 
   handle_events(edit state)
 }
+
+// The schedulers' names are all as long.
+fn heading_room(heading: Str, width: Size) -> Room {
+  captions.room_for(heading, pacing_text(:random, app.max_pace, false), width)
+}
+
+// A noisy ring's status is always shorter than this settled one.
+fn status_room(shape: Shape, width: Size) -> Room {
+  last_clock = shape.clocks - 1
+  longest = settled_text(longest_recovery(shape), last_clock)
+  captions.room_for(longest, chosen_text(last_clock, shape.values - 1), width)
+}
+
+fn longest_recovery(shape: Shape) -> Int { 3 * shape.clocks * (shape.clocks - 1) / 2 }
 
 fn show_din(din: [Size], clocks: Size) {
   ui.row(gap: 1, () => {
@@ -80,10 +113,25 @@ fn status(state: App) -> Text {
 
   ring = state.run.ring
   if state.recovered_after is some(moves) {
-    "Settled after {moves.with_noun("move")}. Bird {ring.singers[0] + 1} has the bellows."
+    settled_text(moves, ring.singers[0])
   } else {
-    "{ring.singers.size.with_commas()} birds may sing, after {state.run.moves.with_noun("move")}."
+    noisy_text(ring.singers.size, state.run.moves)
   }
+}
+
+fn settled_text(moves: Int, singer: Size) -> Text {
+  "Settled after {moves.with_noun("move")}. Bird {singer + 1} has the bellows."
+}
+
+fn noisy_text(singers: Size, moves: Int) -> Text {
+  "{singers.with_commas()} birds may sing, after {moves.with_noun("move")}."
+}
+
+fn chosen_text(clock: Size, counter: Int) -> Text { "clock {clock + 1} holds {counter}" }
+
+fn pacing_text(policy: Policy, pace: Int, is_paused: Bool) -> Text {
+  speed = if is_paused { "paused" } else { "speed {pace.with_commas()}" }
+  "{policy.name} scheduler, {speed}"
 }
 
 fn handle_events(edit state: App) {

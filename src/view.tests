@@ -1,6 +1,6 @@
 import ./model
 import ./ring { Ring }
-import ./rule { Clocks, Shape, Values }
+import ./rule { Clocks, Values }
 import ./simulation { Simulation }
 
 type Terminal { state: App, seed: u64, session: ui.Session }
@@ -360,4 +360,40 @@ test "the largest ring's text can be read, as its window is resized" {
     terminal.session.resize((columns, 20))
     _ = terminal.read_everything()
   }
+}
+
+test "the text can be read at every width" {
+  var terminal = open(each(1, 12, 1000), seed: 123456)
+  _ = terminal.press("{"+".repeat(20)}\x1b[D")
+  terminal.session.advance(app.tick)
+  for columns in 40..=90 {
+    terminal.session.resize((columns, 20))
+    _ = terminal.read_everything()
+  }
+}
+
+// No test could wait for a trillion moves, so this makes up the status.
+test "any status of any ring fits the room that's kept for it" {
+  clocks = each(1, 2, 9, 10, 27, 999, 1000, 25_821, 1_000_000)
+  shape = Shape { clocks, values: each(clocks + 1, 0xffff_ffff) }
+  most = 3 * clocks * (clocks - 1) / 2
+  text = each(settled_text(most, clocks - 1), settled_text(0, 0), noisy_text(clocks, most))
+  chosen = "clock {clocks} holds {shape.values - 1}"
+  for columns in 40..=100 {
+    var session = ui.Session.new((columns, 4))
+    frame = session.render((edit provider) => with ui.View = edit provider {
+      captions.show_pair(text, Style {}, chosen, status_room(shape, columns))
+      ui.label("din")
+    })
+
+    expect as_read(frame.text()) == "{text} {chosen} din"
+  }
+}
+
+test "at 80 by 24, the default ring's heading and status need one row each" {
+  var terminal = open(12, seed: 999_999)
+  screen = terminal.press("+".repeat(20))
+  expect screen.lines()[0]
+    == "12 clocks with 13 values, seed 999999" + "random scheduler, speed 1,000,000".pad_start(43)
+  expect terminal.read_everything() == (1, status_row)
 }
