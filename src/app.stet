@@ -2,6 +2,7 @@
 // This module knows nothing about the screen.
 must only panic explicitly
 
+import ./recovery
 import ./rule
 import ./simulation { Simulation, Turn }
 import ./tokens
@@ -50,6 +51,7 @@ pub type App {
     some(moves) => tokens.settled_after(@run.history, moves)
     none => tokens.is_unsettled(@run.history)
   }
+  claim if @recovered_after is some(moves) { moves <= recovery.most_moves(@run.ring.shape.clocks) }
 
   // Unless the user scrambles it, the ring changes only by its own moves.
   claim every method except [scramble, scramble_chosen, turn_chosen] {

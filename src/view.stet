@@ -111,6 +111,10 @@ fn status(state: App) -> Text {
     result == "{singers.with_commas()} birds may sing, after {state.run.moves.with_noun("move")}."
   }
 
+  // Its count of moves never outgrows the one that `status_room` allows for.
+  claim before settled_text(moves, _) { moves <= longest_recovery(state.run.ring.shape) }
+  claim before noisy_text(_, moves) { moves <= longest_recovery(state.run.ring.shape) }
+
   ring = state.run.ring
   if state.recovered_after is some(moves) {
     settled_text(moves, ring.singers[0])
