@@ -1,7 +1,7 @@
 # Notes
 
 ## Open questions
-- SPEC.md doesn't say what a token is. Here it's a clock's right to sing, so a ring has settled as soon as exactly one clock may sing. That can happen while its counters still hold two unrelated values, as in 5 5 2 2. The alternative is to wait until they hold only what a run from equal counters could, which takes up to one more lap.
+None.
 
 ## What must always hold
 1. A clock sings only when Dijkstra's rule lets it, and then it changes its own counter and no other.
@@ -15,6 +15,7 @@
 9. The picture doesn't jump about while the class watches it: its place and size change only when the window's size does.
 
 ## Other rules
+- A token is a clock's right to sing, so a ring has settled as soon as exactly one clock may sing, even if its counters still hold two unrelated values, as in 5 5 2 2.
 - A ring may have just one clock, which is its own predecessor. Counters have 32 bits, which limits the values to about four billion. A ring takes 12 bytes a clock, and `watch` keeps a few copies.
 - Every run starts scrambled. With the same seed and options, `watch` makes the same moves as `settle` until the user scrambles or switches the scheduler.
 - Clocks are numbered from 1 on the screen, and counters run from 0.

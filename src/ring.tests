@@ -22,6 +22,10 @@ test "a token passes on, merges with the next or cancels it" {
   expect cancels.counters == [0, 0, 0, 0] and cancels.singers == [0]
 }
 
+test "a ring has settled once one clock may sing, whatever its counters hold" {
+  expect ring_of([5, 5, 2, 2], 6).is_settled()
+}
+
 test "a lone clock sings for ever" {
   var ring = ring_of([0], 2)
   for turn in 1..=4 {
