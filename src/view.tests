@@ -300,7 +300,7 @@ fn Terminal.read_everything(edit self) -> (Int, Int) {
   top = 1 + (rows.find_where(row => row.contains("scheduler")) else panic("no scheduler"))
   end = rows.find_where(row => row.contains(" may ") or row.starts_with("Settled"))
     else panic("no status")
-  chart = rows.find_where(row => row.starts_with("din ")) else panic("no chart")
+  chart = rows.find_where(row => row.starts_with("din")) else panic("no chart")
 
   speed = if @state.is_paused { "paused" } else { "speed {@state.pace.with_commas()}" }
   expect as_read(rows[..top].join("\n"))
