@@ -73,8 +73,8 @@ These hold for what you're told, with moves counted from the last scramble:
 - The status in `watch` says "Settled" just when one bird may sing. It then names that bird, and the
   move that first left one. Otherwise it gives the true numbers of birds and of moves. No other text
   starts with "Settled" while two birds may sing.
-- The count of moves in that status never passes the one that's used to measure its rows. That the
-  words then fit is only tested.
+- The count of moves in that status never passes 3n(n−1)/2. That the screen has room for such a
+  count is only tested.
 - Once `watch` is on the screen, the ring changes only by its own moves, unless you press `s`, `x`,
   `↑` or `↓`.
 - `check` refuses a ring just when it has over a billion states, and never reports a flaw that
