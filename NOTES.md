@@ -13,16 +13,22 @@ None.
 7. The ring that I'm shown is the real one: it's never called settled while two birds may sing.
 8. In a window of 40 by 20 or more, I can read all of the text, and it never covers the picture.
 9. The picture doesn't jump about while the class watches it: its place and size change only when the window's size does.
+10. A trace is the real run: each row follows from the one above by the named clock's move, and ♪ marks just the clocks that may sing.
+11. No start or order of mine can make a clock sing when the rule forbids it, or keep the ring from recovering.
+12. The replay from `check` settles in exactly as many moves as it reports.
 
 ## Other rules
 - A token is a clock's right to sing, so a ring has settled as soon as exactly one clock may sing, even if its counters still hold two unrelated values, as in 5 5 2 2.
 - A ring may have just one clock, which is its own predecessor. Counters have 32 bits, which limits the values to about four billion. A ring takes 12 bytes a clock, and `watch` keeps a few copies.
-- Every run starts scrambled. With the same seed and options, `watch` makes the same moves as `settle` until the user scrambles or switches the scheduler.
+- A run starts scrambled, unless it has `--start`. With the same seed and options, `trace` makes the same moves as `settle`, and so does `watch` until the user scrambles or switches the scheduler.
+- A seed gives the same later scrambles with `--start` as without it. The moves of `--order` use none of the scheduler's picks, so it makes its first when the order runs out.
+- A number in `--start` or `--order` may have leading zeros. A clock that isn't in the ring is out of range, and not a forbidden move, so `trace` prints no rows for that order.
+- The last line of `trace` gives the move that first left one bird, even if the order went on. That line and the heading have commas in their numbers, as in `settle`. The replay from `check` and the message about a forbidden move have none.
 - Clocks are numbered from 1 on the screen, and counters run from 0.
 - Turning a counter by hand counts as a scramble, so the count of moves starts again. Scrambling one clock always changes its counter.
-- The speed in `watch` is how often each entitled bird sings in a second, from 1 to a million, so a loud ring makes more moves than a quiet one. `unfair` is hurried while the ring is unsettled. A terminal that's slow to draw gets fewer frames at the same speed, but one frame makes at most a second's moves, and at most a million.
+- The speed in `watch` is how often each entitled bird sings in a second, from 1 to a million, so a loud ring makes more moves than a quiet one. `unfair` is hurried while the ring is unsettled, but a given order never is. A terminal that's slow to draw gets fewer frames at the same speed, but one frame makes at most a second's moves, and at most a million.
 - In `watch`, two texts go on separate rows unless they'd fit side by side at their longest, for that ring and seed. One that's still too wide breaks at a space, and a key stays with what it does. The status keeps the rows that it could ever need, so one may be blank. Under 40 columns or 20 rows, nothing wraps, and what doesn't fit ends in `…`.
 - `watch` draws houses if they fit, then bare counters, and then a band. The first clock is at the top and the rest follow clockwise, and only a house has the `*`. In a band, one ♪ may stand for several birds, a cell has the color of its first clock, and `+` is the chosen clock. There are 16 colors, so different counters can share one. Its chart of the din is logarithmic, and even one bird has a bar.
 - `settle` prints a row each time that the din has fallen by a third.
 - `check` refuses a ring with more than a billion states.
-- The exit code is 2 for a bad command line or a ring that's too large to run or to check, 1 if `watch` has no terminal or `check` finds a flaw, 101 if the output can't be written, 141 if its pipe is closed, and 130 after Ctrl-C.
+- The exit code is 2 for a bad command line, a forbidden move or a ring that's too large to run, to trace or to check, 1 if `watch` has no terminal or `check` finds a flaw, 101 if the output can't be written, 141 if its pipe is closed, and 130 after Ctrl-C.
