@@ -31,7 +31,7 @@ const max_samples = 1000  // more than a terminal has columns
 pub type App {
   pub readonly run: Simulation,
   pub readonly pace: Pace,
-  pub readonly is_paused: Bool = false,
+  pub readonly is_paused: Bool,
   pub readonly chosen: Size = 0,
 
   // How many moves the ring took to recover from the last scramble, once it has.
@@ -58,13 +58,13 @@ pub type App {
     (old @run.history).is_prefix_of(@run.history)
   }
 
-pub fn App.new(take run: Simulation) -> App {
+pub fn App.new(take run: Simulation, is_paused: Bool = false) -> App {
   proved require run.moves == 0
   claim result.run.history == old run.history
 
   clocks = run.ring.shape.clocks
   pace = if clocks <= small_ring { 1 } else { min(clocks / seconds_per_lap, max_pace) }
-  var app = App { recovered_after: recovery_at_scramble(run), run, pace }
+  var app = App { recovered_after: recovery_at_scramble(run), run, pace, is_paused }
   app.start_recovery()
   app
 }

@@ -6,6 +6,7 @@ import terminal
 import extra/term_ui as ui
 import ./app { App }
 import ./every_state
+import ./number_list { NumberList }
 import ./rule { Clocks, Shape, Values }
 import ./scheduler { Policy }
 import ./settle
@@ -18,9 +19,9 @@ claim before Simulation.new(shape, _, _) { shape.clocks <= 1_000_000 }
 
 // Simulates a ring of cuckoo clocks that recovers from any scramble of their memories.
 type Command =
-  | watch(RunOptions)    // watch the birds, and scramble them from the keyboard
-  | settle(RunOptions)   // scramble a ring, run it at full speed and chart the din
-  | check(CheckOptions)  // confirm that a small ring recovers, by trying every state
+  | watch(RunSize, RunOptions)   // watch the birds, and scramble them from the keyboard
+  | settle(RunSize, RunOptions)  // scramble a ring, run it at full speed and chart the din
+  | check(CheckOptions)          // confirm that a small ring recovers, by trying every state
 
 Command is cli.Cli
 
@@ -29,15 +30,23 @@ const max_run_clocks = 1_000_000
 
 type RunClocks = Int where 1 <= it <= max_run_clocks
 
+const default_clocks = 12
+
+data RunSize {
+  clocks: RunClocks?,  // how many clocks (12 by default) are in the ring
+}
+
+RunSize is cli.Cli { clocks as "-n --clocks" }
+
 data RunOptions {
-  clocks: RunClocks = 12,       // how many clocks are in the ring
-  values: Values?,              // how many values a counter has, if not one more than the clocks
+  values: Values?,  // how many values a counter has, if not one more than the clocks
   scheduler: Policy = :random,  // how the next bird is chosen
-  seed: u64?,                   // repeat the run that had this seed
-} where has_enough_values(clocks, values), "--values must be more than --clocks"
+  seed: u64?,  // repeat the run that had this seed
+  start: NumberList?,  // these counters, as in 0,2,0, replace the opening scramble and set --clocks
+}
 
 RunOptions is cli.Cli {
-  clocks as "-n --clocks", values as "-k --values", scheduler as "--scheduler"
+  values as "-k --values", scheduler as "--scheduler", start as "--start LIST"
 }
 
 data CheckOptions {
@@ -63,10 +72,40 @@ fn shape_of(clocks: Clocks, values: Values?) -> Shape {
 
 fn RunOptions.choose_seed(self) -> u64 { @seed else u64(Random.below(fresh_seeds)) }
 
-fn run_watch(options: RunOptions) -> u8 {
-  shape = shape_of(options.clocks, options.values)
+fn misuse(message: LogLine) -> cli.Error { cli.invalid("cuckoo", message) }
+
+// Fails unless the options agree with each other, and with `--clocks` if that was given.
+fn RunOptions.shape(self, given_clocks: RunClocks?) -> Shape {
+  count = @start?.items.size else given_clocks else default_clocks
+  clocks = RunClocks.of(count) else fail misuse("--start must have 1 to {max_run_clocks} counters")
+  if given_clocks is some(given) and given != clocks {
+    fail misuse("--clocks must be the number of counters in --start")
+  }
+
+  if not has_enough_values(clocks, @values) {
+    if @start is none { fail misuse("--values must be more than --clocks") }
+    fail misuse("--values must be more than --clocks, which --start sets to {clocks}")
+  }
+
+  shape = shape_of(clocks, @values)
+  if @start is some(start) and start.items.any(counter => counter >= shape.values) {
+    fail misuse("every counter in --start must be below --values, which is {shape.values}")
+  }
+
+  shape
+}
+
+fn RunOptions.begin(self, shape: Shape, seed: u64) -> Simulation {
+  // The opening scramble is always drawn, so that a start doesn't change the seed's later ones.
+  var run = Simulation.new(shape, @scheduler, seed)
+  if @start is some(start) { run.set_counters(start.items) }
+  run
+}
+
+fn run_watch(size: RunSize, options: RunOptions) -> u8 {
+  shape = options.shape(size.clocks)
   seed = options.choose_seed()
-  var state = App.new(Simulation.new(shape, options.scheduler, seed))
+  var state = App.new(options.begin(shape, seed), is_paused: options.start is not none)
   (ending, received) = terminal.full_screen(time_to_stop, screen => with ScreenIo = screen.io() {
     ui.run(
       edit state,
@@ -86,21 +125,21 @@ fn run_watch(options: RunOptions) -> u8 {
   }
 }
 
-fn run_settle(options: RunOptions) -> u8 {
+fn run_settle(size: RunSize, options: RunOptions) -> u8 {
   // The last line gives the move that left one bird, in a ring of the size that was asked for.
   claim any settle.chart(run, _) returned _ {
-    run.ring.shape.clocks == options.clocks
-      and run.ring.shape.values == (options.values else (options.clocks + 1))
+    run.ring.shape.clocks == (size.clocks else options.start?.items.size else 12)
+      and run.ring.shape.values == (options.values else (run.ring.shape.clocks + 1))
       and tokens.settled_after(run.history, run.moves)
       and last Console.print(line) returned _
       and line == "One bird has the bellows after {run.moves.with_noun("move")}."
   }
 
-  shape = shape_of(options.clocks, options.values)
+  shape = options.shape(size.clocks)
   seed = options.choose_seed()
   Console.print("{shape}, {options.scheduler.name} scheduler, seed {seed}\n")
 
-  var run = Simulation.new(shape, options.scheduler, seed)
+  var run = options.begin(shape, seed)
   settle.chart(edit run, line => Console.print(line))
   0
 }
@@ -148,18 +187,20 @@ fn findings(shape: Shape, report: every_state.Report) -> Text {
 // By itself, cli doesn't name the limit if the number is too large for an Int.
 fn report_usage(e: cli.Error) -> u8 {
   if e.reason is :invalid and e.name == "--clocks" and e.command != "check" {
-    return cli.report(cli.invalid("cuckoo", "--clocks must be 1 to {max_run_clocks}"))
+    return cli.report(misuse("--clocks must be 1 to {max_run_clocks}"))
   }
 
   cli.report(e)
 }
 
-fn main() -> u8 {
-  command = cli.read<Command>("cuckoo") catch e { return report_usage(e) }
-
-  match command {
-    :watch(options) => run_watch(options)
-    :settle(options) => run_settle(options)
+fn Command.run(self) -> u8 {
+  match self {
+    :watch(size, options) => run_watch(size, options)
+    :settle(size, options) => run_settle(size, options)
     :check(options) => run_check(options)
   }
+}
+
+fn main() -> u8 {
+  cli.read<Command>("cuckoo").run() catch e { report_usage(e) }
 }

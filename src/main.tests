@@ -164,3 +164,58 @@ test "watch says so if there's no terminal" with scenarios {
     expect result.exit_code == 1 and result.stderr.starts_with("cuckoo: can't use the terminal")
   })
 }
+
+test "a start sets the clocks, and the values keep their default" with scenarios {
+  with_tool(() => {
+    expect run_command("settle --start 0,2,0").stdout.starts_with("3 clocks with 4 values,")
+    expect run_command("settle --start 0,4,0 -n 3 -k 5").stdout
+      .starts_with("3 clocks with 5 values,")
+    expect run_command("settle --start 5,5,2,2 -k 6").stdout.ends_with("after 0 moves.\n")
+    expect run_command("settle --start 4294967294 -k 4294967295").exit_code == 0
+  })
+}
+
+test "a start that's malformed, out of range or at odds with the options is refused"
+    with scenarios {
+  command = each("watch", "settle")
+  with_tool(() => {
+    for list in ["''", "0,,1", "-1,0", "0,4294967296"] {
+      expect run_command("{command} --start {list}")
+        == refusal("--start must be whole numbers up to 4294967295, with only commas between")
+    }
+
+    expect run_command("{command} --start 5,5,2,2")
+      == refusal("every counter in --start must be below --values, which is 5")
+    expect run_command("{command} --start 0,2,0 -n 12")
+      == refusal("--clocks must be the number of counters in --start")
+    expect run_command("{command} --start 0,2,0 -k 3")
+      == refusal("--values must be more than --clocks, which --start sets to 3")
+  })
+}
+
+test "giving settle the start that its seed draws changes nothing" with scenarios {
+  drawn = Simulation.new(Shape { clocks: 30, values: 31 }, :random, 7).ring.counters
+  options = "--scheduler {each(Policy.all).name} --seed 7"
+  with_tool(() => {
+    expect run_command("settle --start {NumberList { items: drawn }} {options}")
+      == run_command("settle -n 30 {options}")
+  })
+}
+
+test "watch opens paused on a start, and then scrambles as its seed always does" with scenarios {
+  var twin = Simulation.new(Shape { clocks: 3, values: 1_000_000 }, :random, 1)
+  twin.scramble()
+  with_tool(() => {
+    process = start_command("watch --start 7,2,7 -k 1000000 --seed 1", has_terminal: true)
+    expect becomes_true(1s, () => screen(process).contains("random scheduler, paused"))
+    expect not becomes_true(
+      3s,
+      () => not screen(process).contains("3 birds may sing, after 0 moves."),
+    )
+    expect screen(process).contains("clock 1 holds 7\n")
+    process.type_text("s")
+    expect becomes_true(1s, () => screen(process).contains("holds {twin.ring.counters[0]}\n"))
+    process.type_text("q")
+    expect process.wait_for_exit(1s) == 0
+  })
+}

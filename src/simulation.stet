@@ -78,6 +78,14 @@ pub fn Simulation.turn_counter(edit self, clock: Size, amount: Turn) {
 
   var counters = @ring.counters
   counters[clock] = u32((counters[clock] + amount).floor_mod(@ring.shape.values))
+  @set_counters(counters)
+}
+
+// Sets every counter by hand, which counts as a scramble.
+pub fn Simulation.set_counters(edit self, take counters: List<u32>) {
+  require counters.size == @ring.shape.clocks, counters.all(counter => counter < @ring.shape.values)
+  claim @ring.counters == old counters and @moves == 0
+
   @ring = Ring.new(@ring.shape, counters)
   @moves = 0
   @history = proof_only([@ring.counters])

@@ -76,3 +76,17 @@ test "a counter turns round in both directions" {
   simulation.turn_counter(1, 1)
   expect simulation.ring.counters[1] == 0
 }
+
+test "the start that the seed drew gives the same moves" (
+  clocks: FewClocks,
+  policy: Policy,
+  seed: u64,
+) {
+  var drawn = start(clocks, policy, seed), given = start(clocks, policy, seed)
+  given.set_counters(drawn.ring.counters)
+  for _ in 0..50 {
+    drawn.step()
+    given.step()
+    expect given.ring.counters == drawn.ring.counters
+  }
+}
