@@ -92,7 +92,7 @@ pub fn App.advance(edit self, now: Duration) {
 // and the last few would take most of the time if it slowed down as the din thins.
 fn App.crowd(self) -> Size {
   singers = @run.ring.singers.size
-  is_hurried = @run.scheduler.policy is :unfair and singers > 1
+  is_hurried = @run.scheduler.policy is :unfair and singers > 1 and not @run.is_following_order()
   if is_hurried { max(singers, @singers_at_scramble / 2) } else { singers }
 }
 
@@ -110,7 +110,11 @@ pub fn App.toggle_pause(edit self, now: Duration) {
 
 pub fn App.speed_up(edit self) { @pace = min(@pace * 2, max_pace) }
 pub fn App.slow_down(edit self) { @pace = @pace.ceil_div(2) }
-pub fn App.switch_scheduler(edit self) { @run.scheduler.switch_policy() }
+
+pub fn App.switch_scheduler(edit self) {
+  @run.scheduler.switch_policy()
+  @run.drop_order()
+}
 
 pub fn App.choose_next(edit self) { @chosen = rule.next_clock(@chosen, @run.ring.shape.clocks) }
 

@@ -100,3 +100,17 @@ test "recovery is reported just when one bird may sing" (clocks: FewClocks, acti
     expect (app.recovered_after is not none) == (model.singers(app.run.ring.counters).size == 1)
   }
 }
+
+test "a given order isn't hurried, though the unfair scheduler will take over" {
+  var counts = List<Int>()
+  for policy in [Policy.random, :unfair] {
+    var run = start(30, policy).run
+    expect run.follow(model.allowed_order(run.ring.counters, 31, List.filled(500, u8(0)))) is none
+    var app = App.new(run)
+    app.wait(3s)
+    expect app.recovered_after is not none and app.run.is_following_order()
+    counts.push(app.run.moves)
+  }
+
+  expect counts[0] == counts[1]
+}

@@ -10,7 +10,7 @@ import ./number_list { NumberList }
 import ./rule { Clocks, Shape, Values }
 import ./scheduler { Policy }
 import ./settle
-import ./simulation { Simulation }
+import ./simulation { ForbiddenMove, Simulation }
 import ./tokens
 import ./view
 
@@ -43,10 +43,15 @@ data RunOptions {
   scheduler: Policy = :random,  // how the next bird is chosen
   seed: u64?,  // repeat the run that had this seed
   start: NumberList?,  // these counters, as in 0,2,0, replace the opening scramble and set --clocks
+  // the clock that sings at each of the first moves, as in 3,2,3,1 (needs --start)
+  order: NumberList?,
 }
 
 RunOptions is cli.Cli {
-  values as "-k --values", scheduler as "--scheduler", start as "--start LIST"
+  values as "-k --values",
+  scheduler as "--scheduler",
+  start as "--start LIST",
+  order as "--order LIST"
 }
 
 data CheckOptions {
@@ -92,20 +97,37 @@ fn RunOptions.shape(self, given_clocks: RunClocks?) -> Shape {
     fail misuse("every counter in --start must be below --values, which is {shape.values}")
   }
 
+  if @order is some(order) {
+    if @start is none { fail misuse("--order needs --start") }
+    if not order.items.all(clock => 1 <= clock <= clocks) {
+      fail misuse("every clock in --order must be 1 to {clocks}")
+    }
+  }
+
   shape
 }
 
-fn RunOptions.begin(self, shape: Shape, seed: u64) -> Simulation {
+// The run follows the order up to its first forbidden move, if it has one.
+fn RunOptions.begin(self, shape: Shape, seed: u64) -> (Simulation, ForbiddenMove?) {
   // The opening scramble is always drawn, so that a start doesn't change the seed's later ones.
   var run = Simulation.new(shape, @scheduler, seed)
   if @start is some(start) { run.set_counters(start.items) }
-  run
+  order = @order else return (run, none)
+  forbidden = run.follow(order.items.map(clock => clock - 1))
+  (run, forbidden)
+}
+
+fn report_forbidden(forbidden: ForbiddenMove) -> u8 {
+  io.report(2, "cuckoo: move {forbidden.move} of --order: clock {forbidden.clock} may not sing")
 }
 
 fn run_watch(size: RunSize, options: RunOptions) -> u8 {
   shape = options.shape(size.clocks)
   seed = options.choose_seed()
-  var state = App.new(options.begin(shape, seed), is_paused: options.start is not none)
+  (run, forbidden) = options.begin(shape, seed)
+  if forbidden is some(move) { return report_forbidden(move) }
+
+  var state = App.new(run, is_paused: options.start is not none)
   (ending, received) = terminal.full_screen(time_to_stop, screen => with ScreenIo = screen.io() {
     ui.run(
       edit state,
@@ -127,19 +149,22 @@ fn run_watch(size: RunSize, options: RunOptions) -> u8 {
 
 fn run_settle(size: RunSize, options: RunOptions) -> u8 {
   // The last line gives the move that left one bird, in a ring of the size that was asked for.
-  claim any settle.chart(run, _) returned _ {
-    run.ring.shape.clocks == (size.clocks else options.start?.items.size else 12)
-      and run.ring.shape.values == (options.values else (run.ring.shape.clocks + 1))
-      and tokens.settled_after(run.history, run.moves)
-      and last Console.print(line) returned _
-      and line == "One bird has the bellows after {run.moves.with_noun("move")}."
+  claim if succeeds and result == 0 {
+    any settle.chart(run, _) returned _ {
+      run.ring.shape.clocks == (size.clocks else options.start?.items.size else 12)
+        and run.ring.shape.values == (options.values else (run.ring.shape.clocks + 1))
+        and tokens.settled_after(run.history, run.moves)
+        and last Console.print(line) returned _
+        and line == "One bird has the bellows after {run.moves.with_noun("move")}."
+    }
   }
 
   shape = options.shape(size.clocks)
   seed = options.choose_seed()
-  Console.print("{shape}, {options.scheduler.name} scheduler, seed {seed}\n")
+  var (run, forbidden) = options.begin(shape, seed)
+  if forbidden is some(move) { return report_forbidden(move) }
 
-  var run = options.begin(shape, seed)
+  Console.print("{shape}, {options.scheduler.name} scheduler, seed {seed}\n")
   settle.chart(edit run, line => Console.print(line))
   0
 }

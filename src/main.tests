@@ -219,3 +219,67 @@ test "watch opens paused on a start, and then scrambles as its seed always does"
     expect process.wait_for_exit(1s) == 0
   })
 }
+
+test "settle follows an order, and the scheduler carries on" with scenarios {
+  expected = """
+    4 clocks with 5 values, random scheduler, seed 1
+
+              moves   may sing
+                  0          4  ♪♪♪♪
+                 10          2  ♪♪
+                 13          1  ♪
+
+    One bird has the bellows after 13 moves.
+
+    """
+  with_tool(() => {
+    expect run_command("settle --start 0,2,1,0 --order 1,4,3,2,1,4,3,2,1,4,3,2 --seed 1")
+      == CommandResult { stdout: expected }
+  })
+}
+
+test "settle stops at one bird, though the order goes on" with scenarios {
+  with_tool(() => {
+    expect run_command("settle --start 0,2,0 --order 3,2,3,1").stdout.ends_with("after 1 move.\n")
+  })
+}
+
+test "watch follows an order" with scenarios {
+  with_tool(() => {
+    process =
+      start_command("watch --start 0,2,1,0 --order 1,4,3,2,1,4,3,2,1,4,3,2", has_terminal: true)
+    expect becomes_true(1s, () => screen(process).contains("given order, paused"))
+    process.type_text(" ")
+    expect becomes_true(10s, () => screen(process).contains("Settled after 13 moves."))
+    process.type_text("q")
+    expect process.wait_for_exit(1s) == 0
+  })
+}
+
+test "watch and settle only name the first forbidden move, even after settling" with scenarios {
+  command = each("watch", "settle")
+  has_terminal = each(false, true)
+  with_tool(() => {
+    expect run_command(
+      "{command} --start 0,2,0 --order 3,2,1,1 --seed 1",
+      has_terminal: has_terminal,
+    ) == CommandResult { exit_code: 2, stderr: "cuckoo: move 3 of --order: clock 1 may not sing\n" }
+  })
+}
+
+test "an order that's malformed, out of range or without a start is refused" with scenarios {
+  command = each("watch", "settle")
+  with_tool(() => {
+    expect run_command("{command} --order 1") == refusal("--order needs --start")
+    for list in ["''", "3,", "+3", "99999999999999999999"] {
+      expect run_command("{command} --start 0,2,0 --order {list}")
+        == refusal("--order must be whole numbers up to 4294967295, with only commas between")
+    }
+
+    // The last of these has a forbidden move first.
+    for list in ["0", "4", "3,3,4"] {
+      expect run_command("{command} --start 0,2,0 --order {list}")
+        == refusal("every clock in --order must be 1 to 3")
+    }
+  })
+}

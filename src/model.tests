@@ -15,3 +15,16 @@ pub fn after_move(counters: [u32], clock: Int, values: Int) -> List<u32> {
   after[clock] = if clock == 0 { u32((Int(counters[0]) + 1) % values) } else { counters[clock - 1] }
   after
 }
+
+// Makes up an order that the rule allows, with a move for each pick.
+pub fn allowed_order(start: [u32], values: Int, picks: [u8]) -> List<u32> {
+  var counters = copy start, order = List<u32>()
+  for pick in picks {
+    waiting = singers(counters)
+    clock = waiting[pick % waiting.size]
+    order.push(clock)
+    counters = after_move(counters, clock, values)
+  }
+
+  order
+}

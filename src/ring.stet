@@ -68,6 +68,25 @@ pub fn Ring.is_settled(self) -> Bool {
   @singers.size == 1
 }
 
+// Returns a singer's place in `singers`.
+pub fn Ring.slot_of(self, clock: Size) -> Size {
+  proved require is_entitled(@counters, clock)
+  claim result < @singers.size and @singers[result] == clock
+
+  @slots[clock]
+}
+
+// Plays the order on a copy of the ring, and returns how many moves come before a forbidden one.
+pub fn Ring.allowed_moves(self, order: [u32]) -> Size {
+  var trial = copy self
+  for at, clock in order {
+    if clock >= trial.shape.clocks or not trial.may_sing(clock) { return at }
+    trial.sing(trial.slot_of(clock))
+  }
+
+  order.size
+}
+
 // Lets the clock at `singers[slot]` sing. Only it and its successor read the counter that changes,
 // so only they can join or leave the list.
 pub fn Ring.sing(edit self, slot: Size) {

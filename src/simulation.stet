@@ -1,4 +1,5 @@
-// A ring that's run by a scheduler and can be scrambled. One seed decides all that happens.
+// A ring that's run by a scheduler and can be scrambled. One seed decides all that the user
+// doesn't.
 must only panic explicitly
 
 import random
@@ -11,10 +12,16 @@ import ./tokens
 // How far to turn a counter. This can take any counter to any value.
 pub type Turn = Int where -0xffff_ffff < it < 0xffff_ffff
 
+// A move of an order that the rule doesn't allow. Both numbers count from 1, as the user does.
+pub data ForbiddenMove { move: Int, clock: Int }
+
 pub type Simulation {
   pub readonly ring: Ring,
   pub scheduler: Scheduler,
   pub readonly moves: Int = 0,  // since the last scramble
+
+  // The clock that sings at each of the first moves, before the scheduler takes over.
+  order: List<u32> = [],
 
   // The scheduler has its own numbers, so a seed gives the same scrambles under every policy.
   scrambler: random.Rng,
@@ -53,6 +60,7 @@ fn scrambled_ring(shape: Shape, edit rng: random.Rng) -> Ring {
 pub fn Simulation.scramble(edit self) {
   @ring = scrambled_ring(@ring.shape, edit @scrambler)
   @moves = 0
+  @order.clear()
   @history = proof_only([@ring.counters])
   proof recovery.moves_left_is_bounded(@ring.counters, @ring.shape.values)
 }
@@ -88,9 +96,22 @@ pub fn Simulation.set_counters(edit self, take counters: List<u32>) {
 
   @ring = Ring.new(@ring.shape, counters)
   @moves = 0
+  @order.clear()
   @history = proof_only([@ring.counters])
   proof recovery.moves_left_is_bounded(@ring.counters, @ring.shape.values)
 }
+
+// Has these clocks sing first. If the rule forbids a move, this keeps only those before it.
+pub fn Simulation.follow(edit self, order: [u32]) -> ForbiddenMove? {
+  require @moves == 0
+
+  allowed = @ring.allowed_moves(order)
+  @order = copy order[..allowed]
+  order.get(allowed).map(clock => ForbiddenMove { move: allowed + 1, clock: clock + 1 })
+}
+
+pub fn Simulation.is_following_order(self) -> Bool { @moves < @order.size }
+pub fn Simulation.drop_order(edit self) { @order.clear() }
 
 // Moves one clock.
 pub fn Simulation.step(edit self) {
@@ -104,7 +125,12 @@ pub fn Simulation.step(edit self) {
   claim terminates
   claim never allocates
 
-  slot = @scheduler.pick(@ring.singers.size)
+  slot = if @is_following_order() {
+    @ring.slot_of(@order[@moves])
+  } else {
+    @scheduler.pick(@ring.singers.size)
+  }
+
   spec clock = @ring.singers[slot]
   @ring.sing(slot)
   proof recovery.stays_on_time(

@@ -90,3 +90,46 @@ test "the start that the seed drew gives the same moves" (
     expect given.ring.counters == drawn.ring.counters
   }
 }
+
+test "an order is followed, and then the ring recovers" (
+  clocks: FewClocks,
+  policy: Policy,
+  seed: u64,
+  picks: List<u8>,
+) {
+  var run = start(clocks, policy, seed)
+  order = model.allowed_order(run.ring.counters, clocks + 1, picks)
+  expect run.follow(order) is none
+  for clock in order {
+    expect run.is_following_order()
+    expected = model.after_move(run.ring.counters, clock, clocks + 1)
+    run.step()
+    expect run.ring.counters == expected
+  }
+
+  expect not run.is_following_order()
+  run.thin_to(1)
+  expect model.singers(run.ring.counters).size == 1
+}
+
+test "an order ends at the first move that the model forbids" (
+  seed: u64,
+  picks: List<u8>,
+  guesses: List<u8>,
+) {
+  var run = start(4, :random, seed), counters = copy run.ring.counters
+  order = model.allowed_order(counters, 5, picks) + guesses.map(guess => u32(guess % 4))
+  forbidden = run.follow(order)
+  for at, clock in order {
+    if not model.singers(counters).has(clock) {
+      expect forbidden == ForbiddenMove { move: at + 1, clock: clock + 1 }
+      expect run.ring.counters == counters and not run.is_following_order()
+      return
+    }
+
+    counters = model.after_move(counters, clock, 5)
+    run.step()
+  }
+
+  expect forbidden is none
+}

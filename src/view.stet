@@ -50,7 +50,8 @@ pub fn show(edit state: App, seed: u64) {
     ring = state.run.ring
 
     heading = "{ring.shape}, seed {seed}"
-    pacing = pacing_text(state.run.scheduler.policy, state.pace, state.is_paused)
+    policy = if state.run.is_following_order() { none } else { some(state.run.scheduler.policy) }
+    pacing = pacing_text(policy, state.pace, state.is_paused)
     captions.show_pair(heading, Style { bold: true }, pacing, heading_room(heading, width))
 
     ui.canvas((edit frame) => picture.draw(edit frame, ring, state.chosen, state.run.moves))
@@ -68,7 +69,7 @@ pub fn show(edit state: App, seed: u64) {
   handle_events(edit state)
 }
 
-// The schedulers' names are all as long.
+// The schedulers' names are all as long, and "given order" is shorter.
 fn heading_room(heading: Str, width: Size) -> Room {
   captions.room_for(heading, pacing_text(:random, app.max_pace, false), width)
 }
@@ -133,9 +134,10 @@ fn noisy_text(singers: Size, moves: Int) -> Text {
 
 fn chosen_text(clock: Size, counter: Int) -> Text { "clock {clock + 1} holds {counter}" }
 
-fn pacing_text(policy: Policy, pace: Int, is_paused: Bool) -> Text {
+// There's no policy while a given order picks the birds.
+fn pacing_text(policy: Policy?, pace: Int, is_paused: Bool) -> Text {
   speed = if is_paused { "paused" } else { "speed {pace.with_commas()}" }
-  "{policy.name} scheduler, {speed}"
+  if policy is some(picker) { "{picker.name} scheduler, {speed}" } else { "given order, {speed}" }
 }
 
 fn handle_events(edit state: App) {

@@ -297,14 +297,19 @@ fn Terminal.read_everything(edit self) -> (Int, Int) {
   screen = frame.text()
   rows = screen.lines()
   run = @state.run
-  top = 1 + (rows.find_where(row => row.contains("scheduler")) else panic("no scheduler"))
+  picker = if run.is_following_order() {
+    "given order"
+  } else {
+    "{run.scheduler.policy.name} scheduler"
+  }
+
+  top = 1 + (rows.find_where(row => row.contains(picker)) else panic("no scheduler"))
   end = rows.find_where(row => row.contains(" may ") or row.starts_with("Settled"))
     else panic("no status")
   chart = rows.find_where(row => row.starts_with("din")) else panic("no chart")
 
   speed = if @state.is_paused { "paused" } else { "speed {@state.pace.with_commas()}" }
-  expect as_read(rows[..top].join("\n"))
-    == "{run.ring.shape}, seed {@seed} {run.scheduler.policy.name} scheduler, {speed}"
+  expect as_read(rows[..top].join("\n")) == "{run.ring.shape}, seed {@seed} {picker}, {speed}"
   expect as_read(rows[end..chart].join("\n"))
     == "{status(@state)} clock {@state.chosen + 1} holds {run.ring.counters[@state.chosen]}"
   expect rows[chart + 2..].flat_map(row => row.split_text("   ").list()) == key_help
@@ -396,4 +401,49 @@ test "at 80 by 24, the default ring's heading and status need one row each" {
   expect screen.lines()[0]
     == "12 clocks with 13 values, seed 999999" + "random scheduler, speed 1,000,000".pad_start(43)
   expect terminal.read_everything() == (1, status_row)
+}
+
+// This is `watch --start 0,2,0 --order 3,2,3,1`.
+fn open_example(columns: Int = 80) -> Terminal {
+  var run = Simulation.new(Shape { clocks: 3, values: 4 }, :random, 1)
+  run.set_counters([0, 2, 0])
+  expect run.follow([2, 1, 2, 0]) is none
+  Terminal { state: App.new(run, is_paused: true), seed: 1, session: ui.Session.new((columns, 24)) }
+}
+
+const example_states: List<List<u32>> = [[0, 2, 0], [0, 2, 2], [0, 0, 2], [0, 0, 0], [1, 0, 0]]
+
+test "n follows the given order, and the picture stays put when the scheduler takes over" {
+  var terminal = open_example(each(40, 55, 60, 80))
+  place = terminal.read_everything()
+  for state in example_states[1..] {
+    expect terminal.press("").contains("given order, paused")
+    _ = terminal.press("n")
+    expect terminal.counters() == state and terminal.read_everything() == place
+  }
+
+  expect terminal.press("").contains("random scheduler, paused")
+}
+
+test "space follows the given order" {
+  var terminal = open_example(), states: List<List<u32>> = [copy terminal.counters()]
+  expect terminal.press(" ").contains("given order, speed 1")
+  while terminal.state.run.moves < 4 {
+    _ = terminal.wait(app.tick)
+    states.push(terminal.counters())
+  }
+
+  states.dedup()
+  expect states == example_states and terminal.press("").contains("random scheduler, speed 1")
+}
+
+test "just the keys that scramble or switch the scheduler drop the order" {
+  input = each(Input.all)
+  var terminal = open_example()
+  screen = terminal.press("n{input.keys}")
+  expect screen.contains(match input {
+    :scramble | :scramble_chosen | :up | :down => "random scheduler, paused"
+    :switch => "rounds scheduler, paused"
+    :wait | :step | :pause | :faster | :next | :previous => "given order"
+  })
 }
