@@ -12,6 +12,7 @@ import ./scheduler { Policy }
 import ./settle
 import ./simulation { ForbiddenMove, Simulation }
 import ./tokens
+import ./tracing
 import ./view
 
 // Nothing ever starts a ring that's too large to hold, or to scramble as fast as a key repeats.
@@ -19,9 +20,10 @@ claim before Simulation.new(shape, _, _) { shape.clocks <= 1_000_000 }
 
 // Simulates a ring of cuckoo clocks that recovers from any scramble of their memories.
 type Command =
-  | watch(RunSize, RunOptions)   // watch the birds, and scramble them from the keyboard
-  | settle(RunSize, RunOptions)  // scramble a ring, run it at full speed and chart the din
-  | check(CheckOptions)          // confirm that a small ring recovers, by trying every state
+  | watch(RunSize, RunOptions)    // watch the birds, and scramble them from the keyboard
+  | settle(RunSize, RunOptions)   // scramble a ring, run it at full speed and chart the din
+  | trace(TraceSize, RunOptions)  // print every state of a run, move by move
+  | check(CheckOptions)           // confirm that a small ring recovers, by trying every state
 
 Command is cli.Cli
 
@@ -37,6 +39,16 @@ data RunSize {
 }
 
 RunSize is cli.Cli { clocks as "-n --clocks" }
+
+const max_trace_clocks = 100
+
+type TraceClocks = Int where 1 <= it <= max_trace_clocks
+
+data TraceSize {
+  clocks: TraceClocks?,  // how many clocks (12 by default) are in the ring
+}
+
+TraceSize is cli.Cli { clocks as "-n --clocks" }
 
 data RunOptions {
   values: Values?,  // how many values a counter has, if not one more than the clocks
@@ -80,9 +92,9 @@ fn RunOptions.choose_seed(self) -> u64 { @seed else u64(Random.below(fresh_seeds
 fn misuse(message: LogLine) -> cli.Error { cli.invalid("cuckoo", message) }
 
 // Fails unless the options agree with each other, and with `--clocks` if that was given.
-fn RunOptions.shape(self, given_clocks: RunClocks?) -> Shape {
-  count = @start?.items.size else given_clocks else default_clocks
-  clocks = RunClocks.of(count) else fail misuse("--start must have 1 to {max_run_clocks} counters")
+fn RunOptions.shape(self, given_clocks: RunClocks?, max_clocks: RunClocks) -> Shape {
+  clocks = @start?.items.size else given_clocks else default_clocks
+  if not (1 <= clocks <= max_clocks) { fail misuse("--start must have 1 to {max_clocks} counters") }
   if given_clocks is some(given) and given != clocks {
     fail misuse("--clocks must be the number of counters in --start")
   }
@@ -122,7 +134,7 @@ fn report_forbidden(forbidden: ForbiddenMove) -> u8 {
 }
 
 fn run_watch(size: RunSize, options: RunOptions) -> u8 {
-  shape = options.shape(size.clocks)
+  shape = options.shape(size.clocks, max_run_clocks)
   seed = options.choose_seed()
   (run, forbidden) = options.begin(shape, seed)
   if forbidden is some(move) { return report_forbidden(move) }
@@ -159,14 +171,32 @@ fn run_settle(size: RunSize, options: RunOptions) -> u8 {
     }
   }
 
-  shape = options.shape(size.clocks)
+  shape = options.shape(size.clocks, max_run_clocks)
   seed = options.choose_seed()
   var (run, forbidden) = options.begin(shape, seed)
   if forbidden is some(move) { return report_forbidden(move) }
 
-  Console.print("{shape}, {options.scheduler.name} scheduler, seed {seed}\n")
+  print_heading(run, seed)
   settle.chart(edit run, line => Console.print(line))
   0
+}
+
+fn run_trace(size: TraceSize, options: RunOptions) -> u8 {
+  shape = options.shape(size.clocks, max_trace_clocks)
+  seed = options.choose_seed()
+  var (run, forbidden) = options.begin(shape, seed)
+  print_heading(run, seed)
+  if forbidden is some(move) {
+    tracing.print_order(edit run, line => Console.print(line))
+    return report_forbidden(move)
+  }
+
+  tracing.print_run(edit run, line => Console.print(line))
+  0
+}
+
+fn print_heading(run: Simulation, seed: u64) {
+  Console.print("{run.ring.shape}, {run.scheduler.policy.name} scheduler, seed {seed}\n")
 }
 
 fn run_check(options: CheckOptions) -> u8 {
@@ -212,7 +242,8 @@ fn findings(shape: Shape, report: every_state.Report) -> Text {
 // By itself, cli doesn't name the limit if the number is too large for an Int.
 fn report_usage(e: cli.Error) -> u8 {
   if e.reason is :invalid and e.name == "--clocks" and e.command != "check" {
-    return cli.report(misuse("--clocks must be 1 to {max_run_clocks}"))
+    max_clocks = if e.command == "trace" { max_trace_clocks } else { max_run_clocks }
+    return cli.report(misuse("--clocks must be 1 to {max_clocks}"))
   }
 
   cli.report(e)
@@ -222,6 +253,7 @@ fn Command.run(self) -> u8 {
   match self {
     :watch(size, options) => run_watch(size, options)
     :settle(size, options) => run_settle(size, options)
+    :trace(size, options) => run_trace(size, options)
     :check(options) => run_check(options)
   }
 }

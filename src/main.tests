@@ -177,7 +177,7 @@ test "a start sets the clocks, and the values keep their default" with scenarios
 
 test "a start that's malformed, out of range or at odds with the options is refused"
     with scenarios {
-  command = each("watch", "settle")
+  command = each("watch", "settle", "trace")
   with_tool(() => {
     for list in ["''", "0,,1", "-1,0", "0,4294967296"] {
       expect run_command("{command} --start {list}")
@@ -268,7 +268,7 @@ test "watch and settle only name the first forbidden move, even after settling" 
 }
 
 test "an order that's malformed, out of range or without a start is refused" with scenarios {
-  command = each("watch", "settle")
+  command = each("watch", "settle", "trace")
   with_tool(() => {
     expect run_command("{command} --order 1") == refusal("--order needs --start")
     for list in ["''", "3,", "+3", "99999999999999999999"] {
@@ -281,5 +281,115 @@ test "an order that's malformed, out of range or without a start is refused" wit
       expect run_command("{command} --start 0,2,0 --order {list}")
         == refusal("every clock in --order must be 1 to 3")
     }
+  })
+}
+
+test "trace prints every state, until the order is used up" with scenarios {
+  expected = """
+    3 clocks with 4 values, random scheduler, seed 1
+
+     move  sang  counters
+        0     -  0♪ 2♪ 0♪
+        1     3  0  2♪ 2
+        2     2  0  0  2♪
+        3     3  0♪ 0  0
+        4     1  1  0♪ 0
+
+    One bird has the bellows after 1 move.
+
+    """
+  with_tool(() => {
+    expect run_command("trace --start 0,2,0 --order 3,2,3,1 --seed 1")
+      == CommandResult { stdout: expected }
+  })
+}
+
+test "trace lines up wide counters, in a ring that starts settled" with scenarios {
+  expected = """
+    4 clocks with 11 values, unfair scheduler, seed 1
+
+     move  sang  counters
+        0     -  10  10   2♪  2
+        1     3  10  10  10   2♪
+        2     4  10♪ 10  10  10
+        3     1   0  10♪ 10  10
+        4     2   0   0  10♪ 10
+
+    One bird has the bellows after 0 moves.
+
+    """
+  with_tool(() => {
+    expect run_command("trace --start 10,10,2,2 --order 3,4,1,2 -k 11 --scheduler unfair --seed 1")
+      == CommandResult { stdout: expected }
+  })
+}
+
+test "trace prints the rows before a forbidden move" with scenarios {
+  expected = """
+    3 clocks with 4 values, random scheduler, seed 1
+
+     move  sang  counters
+        0     -  0♪ 2♪ 0♪
+        1     3  0  2♪ 2
+
+    """
+  with_tool(() => {
+    expect run_command("trace --start 0,2,0 --order 3,3 --seed 1") == CommandResult {
+      exit_code: 2,
+      stdout: expected,
+      stderr: "cuckoo: move 2 of --order: clock 3 may not sing\n",
+    }
+  })
+}
+
+test "trace shows the slowest run of four clocks" with scenarios {
+  expected = """
+    4 clocks with 5 values, random scheduler, seed 1
+
+     move  sang  counters
+        0     -  0♪ 2♪ 1♪ 0♪
+        1     1  1  2♪ 1♪ 0♪
+        2     4  1♪ 2♪ 1♪ 1
+        3     3  1♪ 2♪ 2  1♪
+        4     2  1♪ 1  2♪ 1♪
+        5     1  2  1♪ 2♪ 1♪
+        6     4  2♪ 1♪ 2♪ 2
+        7     3  2♪ 1♪ 1  2♪
+        8     2  2♪ 2  1♪ 2♪
+        9     1  3  2♪ 1♪ 2♪
+       10     4  3  2♪ 1♪ 1
+       11     3  3  2♪ 2  1♪
+       12     2  3  3  2♪ 1♪
+       13     3  3  3  3  1♪
+
+    One bird has the bellows after 13 moves.
+
+    """
+  with_tool(() => {
+    expect run_command("trace --start 0,2,1,0 --order 1,4,3,2,1,4,3,2,1,4,3,2,3 -k 5 --seed 1")
+      == CommandResult { stdout: expected }
+  })
+}
+
+test "trace has the defaults of settle, and takes as many moves" with scenarios {
+  options = each("", "-n 1", "-n 100", "-n 20 -k 50 --scheduler rounds", "-n 60 --scheduler unfair")
+  with_tool(() => {
+    chart = run_command("settle --seed 7 {options}").stdout
+    rows = run_command("trace --seed 7 {options}").stdout
+    expect rows.lines()[0] == chart.lines()[0] and rows.lines().last() == chart.lines().last()
+  })
+}
+
+test "trace takes at most 100 clocks" with scenarios {
+  with_tool(() => {
+    for clocks in ["0", "101", "1000001", "99999999999999999999"] {
+      expect run_command("trace -n {clocks}") == refusal("--clocks must be 1 to 100")
+    }
+
+    expect run_command("trace --start 0{",0".repeat(99)}").exit_code == 0
+    expect run_command("trace --start 0{",0".repeat(100)}")
+      == refusal("--start must have 1 to 100 counters")
+    expect run_command("settle --start 0{",0".repeat(100)}").exit_code == 0
+    expect run_command("trace --help").stdout.contains("in the ring (1 to 100)")
   })
 }

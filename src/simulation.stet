@@ -113,12 +113,13 @@ pub fn Simulation.follow(edit self, order: [u32]) -> ForbiddenMove? {
 pub fn Simulation.is_following_order(self) -> Bool { @moves < @order.size }
 pub fn Simulation.drop_order(edit self) { @order.clear() }
 
-// Moves one clock.
-pub fn Simulation.step(edit self) {
+// Moves one clock, and returns it.
+pub fn Simulation.step(edit self) -> ignorable Size {
   claim @moves == old @moves + 1 and @ring.shape == old @ring.shape
   claim @history == old @history + [@ring.counters]
   claim any clock in old @ring.singers {
-    tokens.is_move(old @ring.counters, @ring.counters, clock, @ring.shape.values)
+    clock == result
+      and tokens.is_move(old @ring.counters, @ring.counters, clock, @ring.shape.values)
   }
 
   claim @ring.singers.size <= old @ring.singers.size
@@ -131,7 +132,7 @@ pub fn Simulation.step(edit self) {
     @scheduler.pick(@ring.singers.size)
   }
 
-  spec clock = @ring.singers[slot]
+  clock = @ring.singers[slot]
   @ring.sing(slot)
   proof recovery.stays_on_time(
     old @ring.counters,
@@ -143,6 +144,7 @@ pub fn Simulation.step(edit self) {
   proof recovery.moves_left_is_bounded(@ring.counters, @ring.shape.values)
   @moves += 1
   @history = proof_only(@history + [@ring.counters])
+  clock
 }
 
 // Moves clocks until no more than this many may sing.

@@ -1,0 +1,57 @@
+import ./model
+import ./rule { Shape }
+import ./scheduler { Policy }
+
+fn number(word: Str) -> u32 {
+  u32(word.trim_suffix("♪").to_int() else panic("that's no number"))
+}
+
+type FewClocks = Int where 1 <= it <= 12
+
+test "a trace reads back as a run of the model" (
+  clocks: FewClocks,
+  policy: Policy,
+  seed: u64,
+  picks: List<u8>,
+) {
+  values = clocks + 1
+  var run = Simulation.new(Shape { clocks, values }, policy, seed), lines = List<Text>()
+  var counters = copy run.ring.counters
+  order = model.allowed_order(counters, values, picks)
+  expect run.follow(order) is none
+
+  // This makes the moves that settle does.
+  var twin = copy run
+  twin.thin_to(1)
+
+  print_run(edit run, line => lines.push(line))
+  rows = lines[1..lines.size - 2]
+  expect rows.size == 1 + max(twin.moves, order.size)
+  expect lines.last() == "One bird has the bellows after {twin.moves.with_noun("move")}."
+
+  for move, line in rows {
+    words = line.words().list()
+    expect words[0] == "{move}" and not line.ends_with(" ")
+    if move > 0 {
+      singer = number(words[1]) - 1
+      expect model.singers(counters).has(singer)
+        and (move > order.size or singer == order[move - 1])
+      counters = model.after_move(counters, singer, values)
+    }
+
+    expect words[2..].map(word => number(word)) == counters
+    expect move != twin.moves or counters == twin.ring.counters
+    singers = model.singers(counters)
+    for clock, word in words[2..] { expect word.ends_with("♪") == singers.has(u32(clock)) }
+  }
+}
+
+fn row_of(counters: List<u32>, values: rule.Values) -> Text {
+  row(12345, 1, Ring.new(Shape { clocks: counters.size, values }, counters))
+}
+
+test "counters are as wide as the largest possible one, and rows have no commas" {
+  expect row_of([0, 9], 10) == "12345     2  0  9♪"
+  expect row_of([0, 9], 11) == "12345     2   0   9♪"
+  expect row_of([1000, 1000], 0xffff_ffff) == "12345     2        1000♪       1000"
+}
