@@ -7,3 +7,6 @@ report=$("$PROGRAM" check --clocks 9)
 echo "$report"
 echo "$report" | grep -q 'all 1,000,000,000 states'
 echo "$report" | grep -q 'within 98 moves'
+
+replay=$(echo "$report" | sed -n 's/^  Replay the slowest: cuckoo //p')
+"$PROGRAM" $replay | tail -n 1 | grep -x 'One bird has the bellows after 98 moves.'

@@ -18,6 +18,9 @@ pub data Report {
   // The most moves that any schedule takes to reach one bird, and a state that can take that many.
   most_moves: Size,
   slowest_start: List<u32>,
+
+  // The clocks that sing in such a run, with the lowest at each move where several are as slow.
+  slowest_order: List<u32> = [],
 }
 
 pub spec fn is_true_of(report: Report, clocks: Int, values: Values) -> Bool {
@@ -91,6 +94,7 @@ fn try_all_under(clocks: Size, values: Values, turn: fn(Bool, u32, u32, Values) 
   var search = Search.new(clocks, values)
   states = search.marks.size
   var report = Report { states, settled_states: 0, most_moves: 0, slowest_start: search.counters }
+  var slowest_state: Size = 0
   for state in 0..states {
     invariant if is_real {
       search.is_between_visits()
@@ -105,12 +109,15 @@ fn try_all_under(clocks: Size, values: Values, turn: fn(Bool, u32, u32, Values) 
     if moves == 0 { report.settled_states += 1 }
     if moves > report.most_moves {
       report.most_moves = moves
-      report.slowest_start = search.counters
+      report.slowest_start = copy search.counters
+      slowest_state = state
     }
 
     search.go_to_next_state()
   }
 
+  search.counters = report.slowest_start
+  report.slowest_order = search.settle_slowly(slowest_state, turn)
   proof every_state_is_covered(report, clocks, values)
   report
 }
@@ -240,6 +247,46 @@ fn Search.visit(edit self, state: Size, turn: fn(Bool, u32, u32, Values) -> u32?
   }
 
   @marks[state] = u8(most + first_count)
+}
+
+// Settles the ring from the current state in as many moves as it can, and returns who sang.
+fn Search.settle_slowly(
+  edit self,
+  start: Size,
+  turn: fn(Bool, u32, u32, Values) -> u32?,
+) -> List<u32> {
+  var order = List<u32>(), state = start
+  moves = @most_moves(start, turn)
+  for done in 0..moves {
+    clock = @move_slowly(edit state, moves - done, turn) else panic("a count comes from a move")
+    order.push(clock)
+  }
+
+  order
+}
+
+// The current state can take this many moves. Moves the lowest clock that leaves all but one of
+// them.
+fn Search.move_slowly(
+  edit self,
+  edit state: Size,
+  moves: Size,
+  turn: fn(Bool, u32, u32, Values) -> u32?,
+) -> u32? {
+  for clock in 0..@counters.size {
+    counter = @turn_of(clock, turn) else continue
+    before = @counters[clock]
+    after = state + (Int(counter) - before) * @place_values[clock]
+    @counters[clock] = counter
+    if @most_moves(after, turn) == moves - 1 {
+      state = after
+      return u32(clock)
+    }
+
+    @counters[clock] = before
+  }
+
+  none
 }
 
 inline fn Search.turn_of(self, clock: Size, turn: fn(Bool, u32, u32, Values) -> u32?) -> u32? {

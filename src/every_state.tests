@@ -41,6 +41,26 @@ test "small rings recover, in as many moves as the model takes" {
   expect report.most_moves == model_most_moves([report.slowest_start], values)
 }
 
+test "the slowest order takes the lowest clock that the model finds as slow" {
+  clocks = each(1..=5)
+  values = clocks + each(1, 2)
+  report = try_all(Shape { clocks, values })
+  expect report.slowest_order.size == report.most_moves
+
+  var counters = copy report.slowest_start
+  for done, clock in report.slowest_order {
+    slowest = model.singers(counters).filter(singer => {
+      model_most_moves([model.after_move(counters, singer, values)], values)
+        == report.most_moves - done - 1
+    })
+
+    expect clock == slowest.min()
+    counters = model.after_move(counters, clock, values)
+  }
+
+  expect model.singers(counters).size == 1
+}
+
 test "too few values let the din go on for ever" {
   expect try_all_under(5, 3, dijkstra) fails BrokenRule { flaw: :endless, .. }
 }

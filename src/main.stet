@@ -236,7 +236,15 @@ fn findings(shape: Shape, report: every_state.Report) -> Text {
       Every schedule reaches one bird within {report.most_moves.with_noun("move")}.
       The slowest start is {report.slowest_start}.
       In all {report.settled_states.with_commas()} states with one bird, the bellows passes to the next clock.
+      Replay the slowest: {replay_command(shape, report)}
     """
+}
+
+fn replay_command(shape: Shape, report: every_state.Report) -> Text {
+  start = NumberList { items: report.slowest_start }
+  order = NumberList { items: report.slowest_order.map(clock => clock + 1) }
+  command = "cuckoo trace -k {shape.values} --start {start}"
+  if order.items.is_empty() { command } else { "{command} --order {order}" }
 }
 
 // By itself, cli doesn't name the limit if the number is too large for an Int.

@@ -95,6 +95,7 @@ test "check reports on every state" with scenarios {
       Every schedule reaches one bird within 13 moves.
       The slowest start is [0, 2, 1, 0].
       In all 65 states with one bird, the bellows passes to the next clock.
+      Replay the slowest: cuckoo trace -k 5 --start 0,2,1,0 --order 1,4,3,2,1,4,3,2,1,4,3,2,3
 
     """
   with_tool(() => {
@@ -391,5 +392,25 @@ test "trace takes at most 100 clocks" with scenarios {
       == refusal("--start must have 1 to 100 counters")
     expect run_command("settle --start 0{",0".repeat(100)}").exit_code == 0
     expect run_command("trace --help").stdout.contains("in the ring (1 to 100)")
+  })
+}
+
+test "check's replay has an order only if there are moves" with scenarios {
+  with_tool(() => {
+    expect run_command("check -n 3").stdout
+      .ends_with(": cuckoo trace -k 4 --start 0,2,0 --order 1,2\n")
+    expect run_command("check -n 2").stdout.ends_with(": cuckoo trace -k 3 --start 0,0\n")
+    expect run_command("check -n 1 -k 1000").stdout.ends_with(": cuckoo trace -k 1000 --start 0\n")
+  })
+}
+
+test "check's replay settles in as many moves as it reports" with scenarios {
+  clocks = each(1..=5)
+  values = clocks + each(1, 3)
+  with_tool(() => {
+    report = run_command("check -n {clocks} -k {values}").stdout
+    moves = report.lines()[3].cut_text(" within ").1 else panic("there's no count of moves")
+    replay = report.lines()[6].cut_text(": cuckoo ").1 else panic("there's no replay")
+    expect run_command(replay).stdout.ends_with("\nOne bird has the bellows after {moves}\n")
   })
 }

@@ -5,3 +5,6 @@ set -e
 "$PROGRAM" check --clocks 8 > report
 grep -q 'all 43,046,721 states' report
 grep -q 'within 75 moves' report
+
+"$PROGRAM" $(sed -n 's/^  Replay the slowest: cuckoo //p' report) > replay
+tail -n 1 replay | grep -qx 'One bird has the bellows after 75 moves.'
