@@ -151,7 +151,7 @@ fn App.start_recovery(edit self) {
   @sample_din()
 }
 
-fn App.move(edit self) {
+inline fn App.move(edit self) {
   claim terminates
   claim never allocates
 

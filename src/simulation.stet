@@ -114,7 +114,7 @@ pub fn Simulation.is_following_order(self) -> Bool { @moves < @order.size }
 pub fn Simulation.drop_order(edit self) { @order.clear() }
 
 // Moves one clock, and returns it.
-pub fn Simulation.step(edit self) -> ignorable Size {
+pub inline fn Simulation.step(edit self) -> ignorable Size {
   claim @moves == old @moves + 1 and @ring.shape == old @ring.shape
   claim @history == old @history + [@ring.counters]
   claim any clock in old @ring.singers {
@@ -133,6 +133,14 @@ pub fn Simulation.step(edit self) -> ignorable Size {
   }
 
   clock = @ring.singers[slot]
+  @sing(slot)
+  clock
+}
+
+inline fn Simulation.sing(edit self, slot: Size) {
+  require slot < @ring.singers.size
+
+  spec clock = @ring.singers[slot]
   @ring.sing(slot)
   proof recovery.stays_on_time(
     old @ring.counters,
@@ -144,7 +152,6 @@ pub fn Simulation.step(edit self) -> ignorable Size {
   proof recovery.moves_left_is_bounded(@ring.counters, @ring.shape.values)
   @moves += 1
   @history = proof_only(@history + [@ring.counters])
-  clock
 }
 
 // Moves clocks until no more than this many may sing.
@@ -152,14 +159,23 @@ pub fn Simulation.thin_to(edit self, singers: Size) {
   require singers >= 1
   claim @ring.singers.size <= singers and @ring.shape == old @ring.shape
   claim terminates
+  claim never allocates
 
   // It carries on the same run, and stops at the first move that's enough.
   claim (old @history).is_prefix_of(@history)
   claim every at in old @moves..@moves { tokens.din(@history[at]) > singers }
 
-  while @ring.singers.size > singers {
+  while @ring.singers.size > singers and @is_following_order() {
     decreases most_moves(@ring.shape.clocks) - @moves
 
     @step()
+  }
+
+  // Asking about the order at each of these moves would make them a tenth slower.
+  while @ring.singers.size > singers {
+    decreases most_moves(@ring.shape.clocks) - @moves
+
+    slot = @scheduler.pick(@ring.singers.size)
+    @sing(slot)
   }
 }
