@@ -9,6 +9,7 @@ import ./every_state
 import ./number_list { NumberList }
 import ./rule { Clocks, Shape, Values }
 import ./scheduler { Policy }
+import ./schedules
 import ./settle
 import ./simulation { ForbiddenMove, Simulation }
 import ./tokens
@@ -119,13 +120,32 @@ fn RunOptions.shape(self, given_clocks: RunClocks?, max_clocks: RunClocks) -> Sh
   shape
 }
 
+// The clocks of `--order`, counted from 0.
+fn RunOptions.singers(self) -> List<u32> {
+  order = @order else return []
+  order.items.map(clock => clock - 1)
+}
+
+spec fn RunOptions.is_allowed(self, values: Values) -> Bool {
+  @start is not some(start) or schedules.is_allowed(start.items, @singers(), values)
+}
+
+// The run began at the given start, if there's one, and has the whole order.
+spec fn RunOptions.is_obeyed_by(self, run: Simulation) -> Bool {
+  (@start is not some(start) or run.history[0] == start.items) and run.order == @singers()
+}
+
 // The run follows the order up to its first forbidden move, if it has one.
 fn RunOptions.begin(self, shape: Shape, seed: u64) -> (Simulation, ForbiddenMove?) {
+  claim result.0.ring.shape == shape and result.0.moves == 0
+  claim if result.1 is none { @is_obeyed_by(result.0) }
+
   // The opening scramble is always drawn, so that a start doesn't change the seed's later ones.
   var run = Simulation.new(shape, @scheduler, seed)
+
+  // allow(slow-guard): it reads the start just once.
   if @start is some(start) { run.set_counters(start.items) }
-  order = @order else return (run, none)
-  forbidden = run.follow(order.items.map(clock => clock - 1))
+  forbidden = run.follow(@singers())
   (run, forbidden)
 }
 
@@ -160,11 +180,18 @@ fn run_watch(size: RunSize, options: RunOptions) -> u8 {
 }
 
 fn run_settle(size: RunSize, options: RunOptions) -> u8 {
+  // Options that agree are refused just when the order has a forbidden move.
+  claim fails == (RunOptions.shape failed _)
+  claim every RunOptions.shape returned shape {
+    succeeds and result == if options.is_allowed(shape.values) { 0 } else { 2 }
+  }
+
   // The last line gives the move that left one bird, in a ring of the size that was asked for.
   claim if succeeds and result == 0 {
     any settle.chart(run, _) returned _ {
       run.ring.shape.clocks == (size.clocks else options.start?.items.size else 12)
         and run.ring.shape.values == (options.values else (run.ring.shape.clocks + 1))
+        and options.is_obeyed_by(run)
         and tokens.settled_after(run.history, run.moves)
         and last Console.print(line) returned _
         and line == "One bird has the bellows after {run.moves.with_noun("move")}."

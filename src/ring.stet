@@ -3,6 +3,7 @@
 must only panic explicitly
 
 import ./rule { Shape }
+import ./schedules { after_order, is_allowed }
 import ./tokens { din, is_entitled, is_move, is_ring, successor }
 
 pub type Ring {
@@ -78,8 +79,16 @@ pub fn Ring.slot_of(self, clock: Size) -> Size {
 
 // Plays the order on a copy of the ring, and returns how many moves come before a forbidden one.
 pub fn Ring.allowed_moves(self, order: [u32]) -> Size {
+  claim result <= order.size and is_allowed(@counters, order[..result], @shape.values)
+  claim if result < order.size {
+    not is_entitled(after_order(@counters, order[..result], @shape.values), order[result])
+  }
+
   var trial = copy self
   for at, clock in order {
+    invariant trial.shape == @shape and is_allowed(@counters, order[..at], @shape.values)
+    invariant trial.counters == after_order(@counters, order[..at], @shape.values)
+
     if clock >= trial.shape.clocks or not trial.may_sing(clock) { return at }
     trial.sing(trial.slot_of(clock))
   }

@@ -1,4 +1,4 @@
-// How long the slowest schedule keeps a ring from settling, which is what `check` works out. This
+// Where a given order leads, and how long the slowest schedule keeps a ring from settling. This
 // is only for proofs, and calls none of the code that it judges.
 import ./rule { Values }
 import ./tokens { din, is_entitled, is_move }
@@ -9,6 +9,27 @@ pub spec fn after_move(counters: [u32], clock: Int, values: Values) -> [u32] {
   if not is_entitled(counters, clock) { return counters }
   counter = if clock == 0 { u32((counters[0] + 1) % values) } else { counters[clock - 1] }
   counters.with_item_at(clock, counter)
+}
+
+pub spec fn after_order(start: [u32], order: [u32], values: Values) -> [u32] {
+  last = order.last() else return start
+  after_move(after_order(start, order[..order.size - 1], values), last, values)
+}
+
+// Each clock in the order may sing when its turn comes.
+pub spec fn is_allowed(start: [u32], order: [u32], values: Values) -> Bool {
+  every at in 0..order.size {
+    is_entitled(after_order(start, order[..at], values), order[at])
+  }
+}
+
+// The order is allowed from the first of these states, and leads through them for as long as it
+// lasts.
+pub spec fn keeps_to(states: [List<u32>], order: [u32], values: Values) -> Bool {
+  opaque
+  states.size >= 1 and is_allowed(states[0], order, values) and every at in 0..states.size {
+    if at <= order.size { states[at] == after_order(states[0], order[..at], values) }
+  }
 }
 
 // Some schedule needs at least this many moves to get from these counters to one bird.

@@ -16,7 +16,7 @@ pub fn chart(edit run: Simulation, print: fn(Str)) {
   claim tokens.settled_after(run.history, run.moves)
 
   // It gets there from the scramble that it was given, with no reset.
-  claim (old run.history).is_prefix_of(run.history)
+  claim (old run.history).is_prefix_of(run.history) and run.order == old run.order
 
   loudest = run.ring.singers.size
   print("moves".pad_start(moves_width) + "may sing".pad_start(singers_width(loudest)))

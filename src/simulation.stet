@@ -7,6 +7,7 @@ import ./recovery { is_on_time, most_moves }
 import ./ring { Ring }
 import ./rule { Shape }
 import ./scheduler { Policy, Scheduler }
+import ./schedules { after_order, is_allowed, keeps_to }
 import ./tokens
 
 // How far to turn a counter. This can take any counter to any value.
@@ -21,7 +22,7 @@ pub type Simulation {
   pub readonly moves: Int = 0,  // since the last scramble
 
   // The clock that sings at each of the first moves, before the scheduler takes over.
-  order: List<u32> = [],
+  pub readonly order: List<u32> = [],
 
   // The scheduler has its own numbers, so a seed gives the same scrambles under every policy.
   scrambler: random.Rng,
@@ -33,7 +34,10 @@ pub type Simulation {
   claim @moves >= 0 and @history.size == @moves + 1 and @history[@moves] == @ring.counters
   claim tokens.is_run(@history, @ring.shape.values)
 
-  // Whatever the scramble and the scheduler, the din is over within `most_moves`.
+  // The rule allows the whole order, and the first moves were the order's.
+  claim keeps_to(@history, @order, @ring.shape.values)
+
+  // Whatever the start, the order and the scheduler, the din is over within `most_moves`.
   claim if @moves >= most_moves(@ring.shape.clocks) { @ring.singers.size == 1 }
   claim is_on_time(@ring.counters, @ring.shape.values, @moves)
 
@@ -92,7 +96,7 @@ pub fn Simulation.turn_counter(edit self, clock: Size, amount: Turn) {
 // Sets every counter by hand, which counts as a scramble.
 pub fn Simulation.set_counters(edit self, take counters: List<u32>) {
   require counters.size == @ring.shape.clocks, counters.all(counter => counter < @ring.shape.values)
-  claim @ring.counters == old counters and @moves == 0
+  claim @ring.counters == old counters and @moves == 0 and @order.is_empty()
 
   @ring = Ring.new(@ring.shape, counters)
   @moves = 0
@@ -104,6 +108,18 @@ pub fn Simulation.set_counters(edit self, take counters: List<u32>) {
 // Has these clocks sing first. If the rule forbids a move, this keeps only those before it.
 pub fn Simulation.follow(edit self, order: [u32]) -> ForbiddenMove? {
   require @moves == 0
+  claim @history == old @history and @order.is_prefix_of(order)
+  claim (result is none) == is_allowed(@ring.counters, order, @ring.shape.values)
+  claim match result {
+    none => @order == order
+    some(forbidden) => @order.size < order.size
+      and forbidden.move == @order.size + 1
+      and forbidden.clock == order[@order.size] + 1
+      and not tokens.is_entitled(
+        after_order(@ring.counters, @order, @ring.shape.values),
+        forbidden.clock - 1,
+      )
+  }
 
   allowed = @ring.allowed_moves(order)
   @order = copy order[..allowed]
@@ -115,7 +131,7 @@ pub fn Simulation.drop_order(edit self) { @order.clear() }
 
 // Moves one clock, and returns it.
 pub inline fn Simulation.step(edit self) -> ignorable Size {
-  claim @moves == old @moves + 1 and @ring.shape == old @ring.shape
+  claim @moves == old @moves + 1 and @ring.shape == old @ring.shape and @order == old @order
   claim @history == old @history + [@ring.counters]
   claim any clock in old @ring.singers {
     clock == result
@@ -139,6 +155,7 @@ pub inline fn Simulation.step(edit self) -> ignorable Size {
 
 inline fn Simulation.sing(edit self, slot: Size) {
   require slot < @ring.singers.size
+  proved require if @is_following_order() { @ring.singers[slot] == @order[@moves] }
 
   spec clock = @ring.singers[slot]
   @ring.sing(slot)
@@ -162,7 +179,7 @@ pub fn Simulation.thin_to(edit self, singers: Size) {
   claim never allocates
 
   // It carries on the same run, and stops at the first move that's enough.
-  claim (old @history).is_prefix_of(@history)
+  claim (old @history).is_prefix_of(@history) and @order == old @order
   claim every at in old @moves..@moves { tokens.din(@history[at]) > singers }
 
   while @ring.singers.size > singers and @is_following_order() {
