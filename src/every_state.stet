@@ -3,7 +3,9 @@
 import ./numbering { is_state, number_of, state_at }
 import ./recovery { moves_left }
 import ./rule { Shape, Values }
-import ./schedules { after_move, can_take, slowest_takes }
+import ./schedules {
+  after_move, after_order, can_take, keeps_din_up, settles_at_end, slowest_takes,
+}
 import ./tokens { din, is_entitled }
 
 part every_state_proof
@@ -28,11 +30,28 @@ pub spec fn is_true_of(report: Report, clocks: Int, values: Values) -> Bool {
     and report.settled_states == settled_below(report.states, clocks, values)
     and is_state(report.slowest_start, clocks, values)
     and can_take(report.slowest_start, values, report.most_moves)
+    and has_true_replay(report, values)
     and every counters: List<u32> {
       if is_state(counters, clocks, values) {
         not can_take(counters, values, report.most_moves + 1)
       }
     }
+}
+
+spec fn has_true_replay(report: Report, values: Values) -> Bool {
+  report.slowest_order.size == report.most_moves
+    and settles_at_end(report.slowest_start, report.slowest_order, values)
+}
+
+// A run that's given the report's start and order settles in exactly as many moves as it reports.
+pub proof fn replay_is_exact(report: Report, values: Values, states: [List<u32>], moves: Int) {
+  require has_true_replay(report, values)
+  require tokens.settled_after(states, moves), states[0] == report.slowest_start
+  require schedules.keeps_to(states, report.slowest_order, values)
+  claim moves == report.most_moves
+
+  spec sooner = min(moves, report.most_moves)
+  prove states[sooner] == after_order(states[0], report.slowest_order[..sooner], values)
 }
 
 spec fn settled_below(end: Int, clocks: Int, values: Values) -> Int {
@@ -100,6 +119,7 @@ fn try_all_under(clocks: Size, values: Values, turn: fn(Bool, u32, u32, Values) 
       search.is_between_visits()
         and (state == states or search.number() == state)
         and is_true_below(report, state, clocks, values)
+        and slowest_state == number_of(report.slowest_start, values)
     }
 
     moves = search.most_moves(state, turn)
@@ -117,6 +137,7 @@ fn try_all_under(clocks: Size, values: Values, turn: fn(Bool, u32, u32, Values) 
   }
 
   search.counters = report.slowest_start
+  proof numbering.state_has_number(report.slowest_start, values)
   report.slowest_order = search.settle_slowly(slowest_state, turn)
   proof every_state_is_covered(report, clocks, values)
   report
@@ -255,13 +276,30 @@ fn Search.settle_slowly(
   start: Size,
   turn: fn(Bool, u32, u32, Values) -> u32?,
 ) -> List<u32> {
+  spec is_real = (old self).can_visit(start, turn) and (old self).is_between_visits()
+  claim if is_real {
+    succeeds
+      and slowest_takes(old @counters, old @values, result.size)
+      and settles_at_end(old @counters, result, old @values)
+  }
+
   var order = List<u32>(), state = start
   moves = @most_moves(start, turn)
   for done in 0..moves {
+    invariant order.size == done and @values == old @values
+    invariant if is_real {
+      @can_visit(state, turn)
+        and @is_between_visits()
+        and slowest_takes(@counters, @values, moves - done)
+        and @counters == after_order(old @counters, order, @values)
+        and keeps_din_up(old @counters, order, @values)
+    }
+
     clock = @move_slowly(edit state, moves - done, turn) else panic("a count comes from a move")
     order.push(clock)
   }
 
+  proof schedules.settled_takes_none(@counters, @values, 0)
   order
 }
 
@@ -273,12 +311,37 @@ fn Search.move_slowly(
   moves: Size,
   turn: fn(Bool, u32, u32, Values) -> u32?,
 ) -> u32? {
+  spec is_real = (old self).can_visit(old state, turn)
+    and (old self).is_between_visits()
+    and moves >= 1
+    and slowest_takes(old @counters, old @values, moves)
+  claim if succeeds { @values == old @values }
+  claim if is_real {
+    succeeds
+      and result is some(clock)
+      and is_entitled(old @counters, clock)
+      and @counters == after_move(old @counters, clock, @values)
+      and slowest_takes(@counters, @values, moves - 1)
+      and @can_visit(state, turn)
+      and @is_between_visits()
+  }
+
+  spec start = @counters
   for clock in 0..@counters.size {
+    invariant @is_back_at(old self)
+    invariant if is_real {
+      @is_between_visits() and first_moves_end_within(start, @values, clock, moves - 1)
+    }
+
     counter = @turn_of(clock, turn) else continue
     before = @counters[clock]
     after = state + (Int(counter) - before) * @place_values[clock]
     @counters[clock] = counter
-    if @most_moves(after, turn) == moves - 1 {
+    proof what_a_move_does(start, @counters, clock, @values)
+    left = @most_moves(after, turn)
+    proof schedules.slowest_is_limit(@counters, @values, left, moves - 1)
+    proof schedules.slowest_is_limit(@counters, @values, left, moves)
+    if left == moves - 1 {
       state = after
       return u32(clock)
     }

@@ -144,8 +144,10 @@ spec fn is_true_below(report: Report, end: Int, clocks: Int, values: Values) -> 
 }
 
 proof fn every_state_is_covered(report: Report, clocks: Int, values: Values) {
-  spec is_known =
-    report.states == values.power(clocks) and is_true_below(report, report.states, clocks, values)
+  spec is_known = report.states == values.power(clocks)
+    and is_true_below(report, report.states, clocks, values)
+    and slowest_takes(report.slowest_start, values, report.slowest_order.size)
+    and settles_at_end(report.slowest_start, report.slowest_order, values)
   claim if is_known { is_true_of(report, clocks, values) }
 
   if is_known {
@@ -156,5 +158,9 @@ proof fn every_state_is_covered(report: Report, clocks: Int, values: Values) {
     } by {
       numbering.state_has_number(counters, values)
     }
+
+    spec moves = report.slowest_order.size
+    schedules.slowest_is_limit(report.slowest_start, values, moves, report.most_moves)
+    schedules.slowest_is_limit(report.slowest_start, values, moves, report.most_moves + 1)
   }
 }

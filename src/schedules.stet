@@ -32,6 +32,17 @@ pub spec fn keeps_to(states: [List<u32>], order: [u32], values: Values) -> Bool 
   }
 }
 
+// The order is allowed, and several birds may sing before each of its moves.
+pub spec fn keeps_din_up(start: [u32], order: [u32], values: Values) -> Bool {
+  is_allowed(start, order, values)
+    and every at in 0..order.size { din(after_order(start, order[..at], values)) > 1 }
+}
+
+// The order is allowed, and leaves one bird at its end but no sooner.
+pub spec fn settles_at_end(start: [u32], order: [u32], values: Values) -> Bool {
+  keeps_din_up(start, order, values) and din(after_order(start, order, values)) == 1
+}
+
 // Some schedule needs at least this many moves to get from these counters to one bird.
 pub spec fn can_take(counters: [u32], values: Values, moves: Int) -> Bool {
   decreases moves
@@ -61,6 +72,18 @@ pub proof fn can_take_fewer(counters: [u32], values: Values, fewer: Int, moves: 
     } by {
       can_take_fewer(after_move(counters, clock, values), values, fewer - 1, moves - 1)
     }
+  }
+}
+
+pub proof fn slowest_is_limit(counters: [u32], values: Values, most: Int, moves: Int) {
+  claim if slowest_takes(counters, values, most) {
+    can_take(counters, values, moves) == (moves <= most)
+  }
+
+  if moves <= most {
+    can_take_fewer(counters, values, moves, most)
+  } else {
+    can_take_fewer(counters, values, most + 1, moves)
   }
 }
 
