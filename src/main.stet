@@ -137,7 +137,9 @@ spec fn RunOptions.is_obeyed_by(self, run: Simulation) -> Bool {
 
 // The run follows the order up to its first forbidden move, if it has one.
 fn RunOptions.begin(self, shape: Shape, seed: u64) -> (Simulation, ForbiddenMove?) {
+  proved require @order is none or @start is not none
   claim result.0.ring.shape == shape and result.0.moves == 0
+  claim (result.1 is none) == @is_allowed(shape.values)
   claim if result.1 is none { @is_obeyed_by(result.0) }
 
   // The opening scramble is always drawn, so that a start doesn't change the seed's later ones.
@@ -209,6 +211,25 @@ fn run_settle(size: RunSize, options: RunOptions) -> u8 {
 }
 
 fn run_trace(size: TraceSize, options: RunOptions) -> u8 {
+  // Options that agree are refused just when the order has a forbidden move.
+  claim fails == (RunOptions.shape failed _)
+  claim every RunOptions.shape returned shape {
+    succeeds and result == if options.is_allowed(shape.values) { 0 } else { 2 }
+  }
+
+  // It goes on until the ring has settled and the order is used up, and says when it settled.
+  claim if succeeds and result == 0 {
+    any tracing.print_run(run, _) returned _ {
+      options.is_obeyed_by(run)
+        and last Console.print(line) returned _
+        and any moves in 0..=run.moves {
+          tokens.settled_after(run.history, moves)
+            and run.moves == max(moves, run.order.size)
+            and line == "One bird has the bellows after {moves.with_noun("move")}."
+        }
+    }
+  }
+
   shape = options.shape(size.clocks, max_trace_clocks)
   seed = options.choose_seed()
   var (run, forbidden) = options.begin(shape, seed)

@@ -3,13 +3,34 @@ must only panic explicitly
 
 import ./ring { Ring }
 import ./simulation { Simulation }
+import ./tokens
 
 const column_width = 5
 
 // Prints until the ring has settled and its order is used up.
 pub fn print_run(edit run: Simulation, print: fn(Str)) {
+  proved require run.moves == 0
+  claim (old run.history).is_prefix_of(run.history) and run.order == old run.order
+  claim row.calls.size == run.moves + 1
+
+  // Each row follows from the one above, by the move of the clock that it names.
+  claim before row(move, singer, ring) {
+    move == row.calls.size
+      and if move == 0 {
+        singer is none and ring.counters == old run.ring.counters
+      } else {
+        last row(_, _, above) returned _
+          and singer is some(clock)
+          and tokens.is_move(above.counters, ring.counters, clock, ring.shape.values)
+      }
+  }
+
   var noisy_moves = print_order(edit run, print)
   while not run.ring.is_settled() {
+    invariant is_noisy_for(run, noisy_moves) and run.moves == max(noisy_moves, run.order.size)
+    invariant row.calls.size == run.moves + 1
+    invariant last row(_, _, above) returned _ and above.counters == run.ring.counters
+
     noisy_moves += 1
     print_move(edit run, print)
   }
@@ -20,16 +41,42 @@ pub fn print_run(edit run: Simulation, print: fn(Str)) {
 
 // Prints the start and the moves of the order. Returns how many were made before the ring settled.
 pub fn print_order(edit run: Simulation, print: fn(Str)) -> ignorable Int {
+  proved require run.moves == 0
+  claim (old run.history).is_prefix_of(run.history) and run.order == old run.order
+  claim run.moves == run.order.size and is_noisy_for(run, result)
+  claim row.calls.size == run.moves + 1
+  claim last row(_, _, above) returned _ and above.counters == run.ring.counters
+  claim before row(move, singer, ring) {
+    move == row.calls.size
+      and if move == 0 {
+        singer is none and ring.counters == old run.ring.counters
+      } else {
+        last row(_, _, above) returned _
+          and singer is some(clock)
+          and tokens.is_move(above.counters, ring.counters, clock, ring.shape.values)
+      }
+  }
+
   print(columns("move", "sang", "counters"))
   print(row(run.moves, none, run.ring))
 
   var noisy_moves = 0
   while run.is_following_order() {
+    invariant is_noisy_for(run, noisy_moves) and run.moves <= run.order.size
+    invariant row.calls.size == run.moves + 1
+    invariant last row(_, _, above) returned _ and above.counters == run.ring.counters
+
     if not run.ring.is_settled() { noisy_moves += 1 }
     print_move(edit run, print)
   }
 
   noisy_moves
+}
+
+// The run made just this many moves while several birds could sing.
+spec fn is_noisy_for(run: Simulation, moves: Int) -> Bool {
+  tokens.settled_after(run.history, moves)
+    or (tokens.is_unsettled(run.history) and moves == run.moves)
 }
 
 fn print_move(edit run: Simulation, print: fn(Str)) {
@@ -45,6 +92,7 @@ fn row(move: Int, singer: Size?, ring: Ring) -> Text {
 
 fn cell(ring: Ring, clock: Size) -> Text {
   require clock < ring.shape.clocks
+  claim result.ends_with("♪") == tokens.is_entitled(ring.counters, clock)
 
   width = "{ring.shape.values - 1}".size
   "{ring.counters[clock]}".pad_start(width) + if ring.may_sing(clock) { "♪" } else { " " }
