@@ -137,7 +137,6 @@ fn try_all_under(clocks: Size, values: Values, turn: fn(Bool, u32, u32, Values) 
   }
 
   search.counters = report.slowest_start
-  proof numbering.state_has_number(report.slowest_start, values)
   report.slowest_order = search.settle_slowly(slowest_state, turn)
   proof every_state_is_covered(report, clocks, values)
   report

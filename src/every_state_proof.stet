@@ -161,6 +161,5 @@ proof fn every_state_is_covered(report: Report, clocks: Int, values: Values) {
 
     spec moves = report.slowest_order.size
     schedules.slowest_is_limit(report.slowest_start, values, moves, report.most_moves)
-    schedules.slowest_is_limit(report.slowest_start, values, moves, report.most_moves + 1)
   }
 }

@@ -86,7 +86,6 @@ pub fn Ring.allowed_moves(self, order: [u32]) -> Size {
 
   var trial = copy self
   for at, clock in order {
-    invariant trial.shape == @shape and is_allowed(@counters, order[..at], @shape.values)
     invariant trial.counters == after_order(@counters, order[..at], @shape.values)
 
     if clock >= trial.shape.clocks or not trial.may_sing(clock) { return at }

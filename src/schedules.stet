@@ -80,11 +80,7 @@ pub proof fn slowest_is_limit(counters: [u32], values: Values, most: Int, moves:
     can_take(counters, values, moves) == (moves <= most)
   }
 
-  if moves <= most {
-    can_take_fewer(counters, values, moves, most)
-  } else {
-    can_take_fewer(counters, values, most + 1, moves)
-  }
+  if moves <= most { can_take_fewer(counters, values, moves, most) }
 }
 
 pub proof fn settled_takes_none(counters: [u32], values: Values, moves: Int) {
