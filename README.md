@@ -15,6 +15,7 @@ copies it.
     out/cuckoo watch                                    # a dozen clocks, on the whole terminal
     out/cuckoo watch --clocks 1000 --scheduler unfair   # settles in about five seconds
     out/cuckoo settle --clocks 12 --seed 4              # full speed, printed as a chart
+    out/cuckoo trace --start 0,2,0 --order 3,2,3,1      # a run of your own, move by move
     out/cuckoo check --clocks 6                         # tries every state and every schedule
 
 In `watch`, a ♪ marks each bird that may sing, and equal counters share a color. In a window of at
@@ -30,9 +31,9 @@ least 40 columns and 20 rows, all of the text is shown, and the picture has the 
 | tab | switches the scheduler |
 | `q` | quits |
 
-`watch` and `settle` take at most 1,000,000 clocks. `--values` sets how many values a counter has,
-and `--seed` repeats a run. `--scheduler` is `random`, `rounds`, which goes round the waiting birds,
-or `unfair`, which favors one token while it lasts.
+`watch` and `settle` take at most 1,000,000 clocks, and `trace` at most 100. `--values` sets how many
+values a counter has, and `--seed` repeats a run. `--scheduler` is `random`, `rounds`, which goes
+round the waiting birds, or `unfair`, which favors one token while it lasts.
 The `settle` example prints:
 
     12 clocks with 13 values, random scheduler, seed 4
@@ -50,12 +51,53 @@ At full speed a move takes about 7 ns while the ring fits in the processor's cac
 clocks settle in a few milliseconds. `check` takes four seconds for eight clocks. Nine is its most,
 and takes a gigabyte and a minute or two.
 
+## A run of your own
+
+`watch`, `settle` and `trace` take two lists of whole numbers, with only commas between:
+
+- `--start 0,2,0` gives the counters, from clock 1, in place of the opening scramble. It sets the
+  number of clocks, so `--clocks` must agree if it's given, and every counter must be below
+  `--values`. The seed still decides the scheduler's picks and any later scrambles.
+- `--order 3,2,3,1` names the clock that sings at each of the first moves, and then the scheduler
+  carries on. It needs `--start`. It may go on after the ring has settled, though `settle` stops there.
+
+`trace` has the options of `settle` and makes the same moves. It prints every state until the ring
+has settled and the order is used up, with a ♪ on each clock that may sing. With `--seed 1`, the
+example above prints:
+
+    3 clocks with 4 values, random scheduler, seed 1
+
+     move  sang  counters
+        0     -  0♪ 2♪ 0♪
+        1     3  0  2♪ 2
+        2     2  0  0  2♪
+        3     3  0♪ 0  0
+        4     1  1  0♪ 0
+
+    One bird has the bellows after 1 move.
+
+If the rule forbids any move of the order, the command exits with 2 and names the first. Before
+that, `trace` prints the rows that lead up to it, and the others show nothing.
+
+    cuckoo: move 2 of --order: clock 3 may not sing
+
+A malformed list, a number out of range or options that disagree also exit with 2, and name the option.
+
+With `--start`, `watch` opens paused. Space and `n` follow the order, and the heading says
+`given order` while it lasts. `s`, `x`, `↑`, `↓` and tab also drop the rest of it.
+
+The report of `check` ends with a command that replays its slowest run. Where several orders are as
+slow, it takes the lowest clock at each move. For three clocks, that's:
+
+      Replay the slowest: cuckoo trace -k 4 --start 0,2,0 --order 1,2
+
 ## What's proved
 
-These hold for the ring that `watch` and `settle` run, at any size, from any state, and whichever
-eligible clock is picked:
+These hold for the ring that `watch`, `settle` and `trace` run, at any size, from any scramble or
+start, and under any scheduler or order:
 
 - Only a clock that the rule allows sings. Its counter changes as the rule says, and no other does.
+- While it has an order, each move is the one that the order names.
 - At least one clock can always move.
 - No move raises the number of birds that may sing.
 - A ring of n clocks is down to one bird within 3n(n−1)/2 moves of a scramble. src/recovery.stet
@@ -70,6 +112,12 @@ These hold for what you're told, with moves counted from the last scramble:
 
 - `settle` stops at the first move that leaves one bird, and its last line gives that move's number.
   It never resets the ring once the chart has begun.
+- Once their options are accepted, `settle` and `trace` exit with 2 just when the rule forbids a move
+  of the order. Otherwise they begin at your start, and keep your order.
+- `trace` makes one row for each state. Each follows from the one above by the move of the clock that
+  it names, and a counter gets a ♪ just when its clock may sing. Unless a move is forbidden, it ends as
+  soon as the ring has settled and the order is used up, and its last line gives the move that first
+  left one bird.
 - The status in `watch` says "Settled" just when one bird may sing. It then names that bird, and the
   move that first left one. Otherwise it gives the true numbers of birds and of moves. No other text
   starts with "Settled" while two birds may sing.
@@ -79,14 +127,17 @@ These hold for what you're told, with moves counted from the last scramble:
   `↑` or `↓`.
 - `check` refuses a ring just when it has over a billion states, and never reports a flaw that
   isn't there. Its counts of states and of settled states are exact. No schedule from any state takes
-  more moves than it reports, and the slowest start can take that many. Its other sentences are rules
-  from the first list.
+  more moves than it reports, and the slowest start can take that many. The rule allows its replay's
+  order, which settles that start in exactly that many. Its other sentences are rules from the first
+  list.
 
 ## Where the proofs stop
 
 - The proofs about `watch` end at the text that's handed to the screen library. The picture and the
   colors have none, and nor does what each key does, apart from which ones may scramble.
-- For `check`, they cover the figures and that the report is printed, but not its wording.
+- For `check`, they cover the figures and that the report is printed, but not its wording, which
+  includes writing the replay as a command.
+- For `trace`, they cover the state that each row is made from, but not laying it out or printing it.
 - They don't rule out a crash in the command line, the drawing, `check` or a library, where some
   indexes and sums are checked at run time. They also assume that memory doesn't run out.
 
@@ -103,6 +154,12 @@ These hold for what you're told, with moves counted from the last scramble:
   read the whole screen back for generated rings, seeds, windows and keys, and for the largest ring.
 - That `watch` keeps its speed when frames are slow, up to a second each.
 - That both charts of the din are true, and that the keys and options work.
+- That a printed trace is the real run, with the moves of `settle`. Tests read generated traces back,
+  and play them on a slow model.
+- That the lists are read and refused as described, that the message names the first forbidden move,
+  and that `watch` takes its start and order and drops the order on just those keys. test/order.sh runs
+  the longest lists that Linux allows.
+- That the replay takes the lowest clock at each move, and that the printed command runs it.
 - That scrambles are random, and that each scheduler picks as described.
 - That `check` would find a flaw if the rule had one. It's given every rule on four values that's one
   slip from Dijkstra's, and its verdict is compared with a slow model's. Its wording is compared with a

@@ -24,7 +24,8 @@ type Command =
   | watch(RunSize, RunOptions)    // watch the birds, and scramble them from the keyboard
   | settle(RunSize, RunOptions)   // scramble a ring, run it at full speed and chart the din
   | trace(TraceSize, RunOptions)  // print every state of a run, move by move
-  | check(CheckOptions)           // confirm that a small ring recovers, by trying every state
+  // confirm that a small ring recovers, by trying every state, and give a replay of the slowest run
+  | check(CheckOptions)
 
 Command is cli.Cli
 
@@ -52,10 +53,11 @@ data TraceSize {
 TraceSize is cli.Cli { clocks as "-n --clocks" }
 
 data RunOptions {
-  values: Values?,  // how many values a counter has, if not one more than the clocks
+  values: Values?,              // how many values a counter has, if not one more than the clocks
   scheduler: Policy = :random,  // how the next bird is chosen
-  seed: u64?,  // repeat the run that had this seed
-  start: NumberList?,  // these counters, as in 0,2,0, replace the opening scramble and set --clocks
+  seed: u64?,                   // repeat the run that had this seed
+  // these counters, as in 0,2,0, replace the opening scramble and set --clocks (watch opens paused)
+  start: NumberList?,
   // the clock that sings at each of the first moves, as in 3,2,3,1 (needs --start)
   order: NumberList?,
 }

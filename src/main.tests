@@ -414,3 +414,14 @@ test "check's replay settles in as many moves as it reports" with scenarios {
     expect run_command(replay).stdout.ends_with("\nOne bird has the bellows after {moves}\n")
   })
 }
+
+test "the help covers trace, the replay, the start and the order" with scenarios {
+  with_tool(() => {
+    commands = run_command("--help").stdout
+    expect commands.contains("\n  trace ") and commands.contains("replay")
+    for command in ["watch", "settle", "trace"] {
+      help = run_command("{command} --help").stdout
+      expect ["--start LIST", "--order LIST", "12 by default"].all(words => help.contains(words))
+    }
+  })
+}
