@@ -1,7 +1,7 @@
 # Notes
 
 ## Open questions
-None.
+- What should the last line of `trace` say when `--moves` stops the rows before the ring has settled? The ticket has no such case, but says that the line stays as it is. So the run goes on unseen, and the line gives the move that really left one bird, which is past the last row. Giving the last row's move would break rule 7.
 
 ## What must always hold
 1. A clock sings only when Dijkstra's rule lets it, and then it changes its own counter and no other.
@@ -16,6 +16,8 @@ None.
 10. A trace is the real run: each row follows from the one above by the named clock's move, and ♪ marks just the clocks that may sing.
 11. No start or order of mine can make a clock sing when the rule forbids it, or keep the ring from recovering.
 12. The replay from `check` settles in exactly as many moves as it reports.
+13. With `--moves N`, a trace that exits with 0 has exactly the rows 0 to N.
+14. `--moves` changes no move: with the same seed and other options, two traces have the same rows for as far as both go.
 
 ## Other rules
 - A token is a clock's right to sing, so a ring has settled as soon as exactly one clock may sing, even if its counters still hold two unrelated values, as in 5 5 2 2.
@@ -23,7 +25,7 @@ None.
 - A run starts scrambled, unless it has `--start`. With the same seed and options, `trace` makes the same moves as `settle`, and so does `watch` until the user scrambles or switches the scheduler.
 - A seed gives the same later scrambles with `--start` as without it. The moves of `--order` use none of the scheduler's picks, so it makes its first when the order runs out.
 - A number in `--start` or `--order` may have leading zeros. A clock that isn't in the ring is out of range, and not a forbidden move, so `trace` prints no rows for that order.
-- The last line of `trace` gives the move that first left one bird, even if the order went on. That line and the heading have commas in their numbers, as in `settle`. The replay from `check` and the message about a forbidden move have none.
+- The last line of `trace` gives the move that first left one bird, even if the order or `--moves` went on, or the rows stopped sooner. That line and the heading have commas in their numbers, as in `settle`. The replay from `check` and the message about a forbidden move have none.
 - Clocks are numbered from 1 on the screen, and counters run from 0.
 - Turning a counter by hand counts as a scramble, so the count of moves starts again. Scrambling one clock always changes its counter.
 - The speed in `watch` is how often each entitled bird sings in a second, from 1 to a million, so a loud ring makes more moves than a quiet one. `unfair` is hurried while the ring is unsettled, but a given order never is. A terminal that's slow to draw gets fewer frames at the same speed, but one frame makes at most a second's moves, and at most a million.
