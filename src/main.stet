@@ -45,9 +45,11 @@ RunSize is cli.Cli { clocks as "-n --clocks" }
 const max_trace_clocks = 100
 
 type TraceClocks = Int where 1 <= it <= max_trace_clocks
+type TraceMoves = Int where 0 <= it <= 99_999
 
 data TraceSize {
   clocks: TraceClocks?,  // how many clocks (12 by default) are in the ring
+  moves: TraceMoves?,    // print the rows for moves 0 to N, whether or not the ring has settled
 }
 
 TraceSize is cli.Cli { clocks as "-n --clocks" }
@@ -219,14 +221,15 @@ fn run_trace(size: TraceSize, options: RunOptions) -> u8 {
     succeeds and result == if options.is_allowed(shape.values) { 0 } else { 2 }
   }
 
-  // It goes on until the ring has settled and the order is used up, and says when it settled.
+  // It goes on until the ring has settled and `--moves`, or else the order, is used up. It says
+  // when the ring settled.
   claim if succeeds and result == 0 {
-    any tracing.print_run(run, _) returned _ {
+    any tracing.print_run(run, _, _) returned _ {
       options.is_obeyed_by(run)
         and last Console.print(line) returned _
         and any moves in 0..=run.moves {
           tokens.settled_after(run.history, moves)
-            and run.moves == max(moves, run.order.size)
+            and run.moves == max(moves, size.moves else run.order.size)
             and line == "One bird has the bellows after {moves.with_noun("move")}."
         }
     }
@@ -237,11 +240,12 @@ fn run_trace(size: TraceSize, options: RunOptions) -> u8 {
   var (run, forbidden) = options.begin(shape, seed)
   print_heading(run, seed)
   if forbidden is some(move) {
-    tracing.print_order(edit run, line => Console.print(line))
+    allowed = run.order.size
+    tracing.print_rows(edit run, min(allowed, size.moves else allowed), line => Console.print(line))
     return report_forbidden(move)
   }
 
-  tracing.print_run(edit run, line => Console.print(line))
+  tracing.print_run(edit run, size.moves, line => Console.print(line))
   0
 }
 

@@ -425,3 +425,178 @@ test "the help covers trace, the replay, the start and the order" with scenarios
     }
   })
 }
+
+test "--moves goes on after the order, with the birds taking turns" with scenarios {
+  expected = """
+    3 clocks with 4 values, random scheduler, seed 1
+
+     move  sang  counters
+        0     -  0♪ 2♪ 0♪
+        1     3  0  2♪ 2
+        2     2  0  0  2♪
+        3     3  0♪ 0  0
+        4     1  1  0♪ 0
+        5     2  1  1  0♪
+
+    One bird has the bellows after 1 move.
+
+    """
+  with_tool(() => {
+    expect run_command("trace --start 0,2,0 --order 3 --moves 5 --seed 1")
+      == CommandResult { stdout: expected }
+  })
+}
+
+test "--moves goes round a ring that starts settled" with scenarios {
+  expected = """
+    3 clocks with 11 values, unfair scheduler, seed 1
+
+     move  sang  counters
+        0     -  10♪ 10  10
+        1     1   0  10♪ 10
+        2     2   0   0  10♪
+        3     3   0♪  0   0
+        4     1   1   0♪  0
+        5     2   1   1   0♪
+        6     3   1♪  1   1
+
+    One bird has the bellows after 0 moves.
+
+    """
+  with_tool(() => {
+    expect run_command("trace --start 10,10,10 -k 11 --moves 6 --scheduler unfair --seed 1")
+      == CommandResult { stdout: expected }
+  })
+}
+
+test "--moves goes on after a scramble has settled" with scenarios {
+  expected = """
+    5 clocks with 6 values, rounds scheduler, seed 4
+
+     move  sang  counters
+        0     -  1♪ 5♪ 2♪ 5♪ 1♪
+        1     5  1  5♪ 2♪ 5♪ 5
+        2     3  1  5♪ 5  5  5
+        3     2  1  1  5♪ 5  5
+        4     3  1  1  1  5♪ 5
+        5     4  1  1  1  1  5♪
+        6     5  1♪ 1  1  1  1
+        7     1  2  1♪ 1  1  1
+
+    One bird has the bellows after 2 moves.
+
+    """
+  with_tool(() => {
+    expect run_command("trace -n 5 --scheduler rounds --seed 4 --moves 7")
+      == CommandResult { stdout: expected }
+  })
+}
+
+test "--moves leaves out the rest of an order" with scenarios {
+  expected = """
+    3 clocks with 4 values, random scheduler, seed 1
+
+     move  sang  counters
+        0     -  0♪ 2♪ 0♪
+        1     3  0  2♪ 2
+        2     2  0  0  2♪
+
+    One bird has the bellows after 1 move.
+
+    """
+  with_tool(() => {
+    expect run_command("trace --start 0,2,0 --order 3,2,3,1 --moves 2 --seed 1")
+      == CommandResult { stdout: expected }
+  })
+}
+
+test "--moves 0 prints just the start" with scenarios {
+  expected = """
+    4 clocks with 5 values, random scheduler, seed 1
+
+     move  sang  counters
+        0     -  1  1  0♪ 0
+
+    One bird has the bellows after 0 moves.
+
+    """
+  with_tool(() => {
+    expect run_command("trace --start 1,1,0,0 --moves 0 --seed 1")
+      == CommandResult { stdout: expected }
+  })
+}
+
+test "if --moves stops before the ring settles, the last line still says when it does"
+    with scenarios {
+  expected = """
+    4 clocks with 5 values, random scheduler, seed 1
+
+     move  sang  counters
+        0     -  0♪ 2♪ 1♪ 0♪
+        1     1  1  2♪ 1♪ 0♪
+
+    One bird has the bellows after 13 moves.
+
+    """
+  with_tool(() => {
+    expect run_command("trace --start 0,2,1,0 --order 1,4,3,2,1,4,3,2,1,4,3,2 --moves 1 --seed 1")
+      == CommandResult { stdout: expected }
+  })
+}
+
+test "a forbidden move past --moves is still refused, with no row past it" with scenarios {
+  expected = """
+    3 clocks with 4 values, random scheduler, seed 1
+
+     move  sang  counters
+        0     -  0♪ 2♪ 0♪
+        1     3  0  2♪ 2
+        2     2  0  0  2♪
+
+    """
+  with_tool(() => {
+    expect run_command("trace --start 0,2,0 --order 3,2,3,1,1 --moves 2 --seed 1")
+      == CommandResult {
+        exit_code: 2,
+        stdout: expected,
+        stderr: "cuckoo: move 5 of --order: clock 1 may not sing\n",
+      }
+  })
+}
+
+test "--moves doesn't take a trace past a forbidden move" with scenarios {
+  command = "trace --start 0,2,0 --order 3,2,3,1,1 --seed 1"
+  moves = each(4, 5, 6, 99999)
+  with_tool(() => {
+    expect run_command("{command} --moves {moves}") == run_command(command)
+  })
+}
+
+test "a --moves that's missing, malformed or out of range is refused" with scenarios {
+  with_tool(() => {
+    for moves in ["100000", "-1"] {
+      expect run_command("trace --moves {moves} --seed 1") == refusal("--moves must be 0 to 99999")
+    }
+
+    expect run_command("trace --moves 99999999999999999999") == refusal("--moves is out of range")
+    for moves in ["1.5", "five", "1,000", "''"] {
+      expect run_command("trace --moves {moves}") == refusal("--moves has to be an integer")
+    }
+
+    expect run_command("trace --moves") == refusal("--moves needs a value after it: N")
+    expect run_command("trace --moves --seed 1") == refusal(
+      "--moves needs a value after it, and a value that starts with a dash has to be joined to it"
+    )
+  })
+}
+
+test "only trace takes --moves, and its help gives the range" with scenarios {
+  with_tool(() => {
+    help = run_command("trace --help").stdout
+    expect help.lines()
+      .any(line => line.starts_with("  --moves N ") and line.ends_with("(0 to 99999)"))
+    for command in ["watch", "settle", "check"] {
+      expect run_command("{command} --moves 5") == refusal("unknown option --moves")
+    }
+  })
+}

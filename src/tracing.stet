@@ -7,11 +7,11 @@ import ./tokens
 
 const column_width = 5
 
-// Prints until the ring has settled and its order is used up.
-pub fn print_run(edit run: Simulation, print: fn(Str)) {
+// Prints the rows up to `last_move`, or else until the ring has settled and its order is used up.
+pub fn print_run(edit run: Simulation, last_move: Size?, print: fn(Str)) {
   proved require run.moves == 0
   claim (old run.history).is_prefix_of(run.history) and run.order == old run.order
-  claim row.calls.size == run.moves + 1
+  claim row.calls.size == (last_move else run.moves) + 1
 
   // Each row follows from the one above, by the move of the clock that it names.
   claim before row(move, singer, ring) {
@@ -25,25 +25,30 @@ pub fn print_run(edit run: Simulation, print: fn(Str)) {
       }
   }
 
-  var noisy_moves = print_order(edit run, print)
+  var noisy_moves = print_rows(edit run, last_move else run.order.size, print)
   while not run.ring.is_settled() {
-    invariant is_noisy_for(run, noisy_moves) and run.moves == max(noisy_moves, run.order.size)
-    invariant row.calls.size == run.moves + 1
-    invariant last row(_, _, above) returned _ and above.counters == run.ring.counters
+    invariant is_noisy_for(run, noisy_moves)
+    invariant run.moves == max(noisy_moves, last_move else run.order.size)
+    invariant row.calls.size == (last_move else run.moves) + 1
+    invariant if last_move is none {
+      last row(_, _, above) returned _ and above.counters == run.ring.counters
+    }
 
     noisy_moves += 1
-    print_move(edit run, print)
+
+    // Past the last row the run goes on unseen, since the last line has to say when it settles.
+    if last_move is none { print_move(edit run, print) } else { run.step() }
   }
 
   print("")
   print("One bird has the bellows after {noisy_moves.with_noun("move")}.")
 }
 
-// Prints the start and the moves of the order. Returns how many were made before the ring settled.
-pub fn print_order(edit run: Simulation, print: fn(Str)) -> ignorable Int {
+// Prints the start and this many moves. Returns how many were made before the ring settled.
+pub fn print_rows(edit run: Simulation, moves: Size, print: fn(Str)) -> ignorable Int {
   proved require run.moves == 0
   claim (old run.history).is_prefix_of(run.history) and run.order == old run.order
-  claim run.moves == run.order.size and is_noisy_for(run, result)
+  claim run.moves == moves and is_noisy_for(run, result)
   claim row.calls.size == run.moves + 1
   claim last row(_, _, above) returned _ and above.counters == run.ring.counters
   claim before row(move, singer, ring) {
@@ -61,8 +66,8 @@ pub fn print_order(edit run: Simulation, print: fn(Str)) -> ignorable Int {
   print(row(run.moves, none, run.ring))
 
   var noisy_moves = 0
-  while run.is_following_order() {
-    invariant is_noisy_for(run, noisy_moves) and run.moves <= run.order.size
+  while run.moves < moves {
+    invariant is_noisy_for(run, noisy_moves) and run.moves <= moves
     invariant row.calls.size == run.moves + 1
     invariant last row(_, _, above) returned _ and above.counters == run.ring.counters
 

@@ -13,7 +13,9 @@ test "a trace reads back as a run of the model" (
   policy: Policy,
   seed: u64,
   picks: List<u8>,
+  chosen_moves: u8,
 ) {
+  last_move: Size? = each(none, some(Int(chosen_moves)))
   values = clocks + 1
   var run = Simulation.new(Shape { clocks, values }, policy, seed), lines = List<Text>()
   var counters = copy run.ring.counters
@@ -24,9 +26,9 @@ test "a trace reads back as a run of the model" (
   var twin = copy run
   twin.thin_to(1)
 
-  print_run(edit run, line => lines.push(line))
+  print_run(edit run, last_move, line => lines.push(line))
   rows = lines[1..lines.size - 2]
-  expect rows.size == 1 + max(twin.moves, order.size)
+  expect rows.size == 1 + (last_move else max(twin.moves, order.size))
   expect lines.last() == "One bird has the bellows after {twin.moves.with_noun("move")}."
 
   for move, line in rows {
