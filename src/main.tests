@@ -600,3 +600,22 @@ test "only trace takes --moves, and its help gives the range" with scenarios {
     }
   })
 }
+
+test "--moves gives just its rows, and changes no move and no other line" with scenarios {
+  ring = each("-n 1", "-n 12", "--start 0,3,2,1,0", "--start 0,3,2,1,0 --order 1,5,4")
+  command = "trace {ring} --scheduler {each(Policy.all).name} --seed 7"
+  with_tool(() => {
+    usual = run_command(command).stdout.lines().map(line => copy line)
+    longest = run_command("{command} --moves 200").stdout.lines().map(line => copy line)
+    ending = usual.last_items(2)
+    expect usual[..usual.size - 2] == longest[..usual.size - 2]
+
+    // Three lines come before row 0, and two after the last row.
+    usual_moves = usual.size - 6
+    for moves in [0, 1, 3, 4, max(usual_moves - 1, 0), usual_moves, usual_moves + 1, 200] {
+      expected = "{longest[..moves + 4].join("\n")}\n{ending.join("\n")}\n"
+      expect run_command("{command} --moves {moves}") == CommandResult { stdout: expected }
+      expect longest[moves + 3].words().first() == "{moves}"
+    }
+  })
+}
