@@ -235,6 +235,15 @@ fn run_trace(size: TraceSize, options: RunOptions) -> u8 {
     }
   }
 
+  // The rows end at `--moves`, unless a forbidden move comes first.
+  claim if succeeds and result == 0 and size.moves is some(moves) {
+    tracing.row.calls.size == moves + 1
+  }
+
+  claim every report_forbidden(forbidden) returned _ {
+    tracing.row.calls.size == min(forbidden.move, (size.moves else forbidden.move) + 1)
+  }
+
   shape = options.shape(size.clocks, max_trace_clocks)
   seed = options.choose_seed()
   var (run, forbidden) = options.begin(shape, seed)

@@ -80,8 +80,10 @@ pub fn print_rows(edit run: Simulation, moves: Size, print: fn(Str)) -> ignorabl
 
 // The run made just this many moves while several birds could sing.
 spec fn is_noisy_for(run: Simulation, moves: Int) -> Bool {
-  tokens.settled_after(run.history, moves)
-    or (tokens.is_unsettled(run.history) and moves == run.moves)
+  0 <= moves <= run.moves and every at in 0..run.history.size {
+    din = tokens.din(run.history[at])
+    if at < moves { din > 1 } else { din == 1 or moves == run.moves }
+  }
 }
 
 fn print_move(edit run: Simulation, print: fn(Str)) {
