@@ -13,6 +13,9 @@ pub fn print_run(edit run: Simulation, last_move: Size?, print: fn(Str)) {
   claim (old run.history).is_prefix_of(run.history) and run.order == old run.order
   claim row.calls.size == (last_move else run.moves) + 1
 
+  // A row's ring depends on the run and the row's number, and not on where the rows end.
+  claim before row(move, _, ring) { ring == after_steps(old run, move).ring }
+
   // Each row follows from the one above, by the move of the clock that it names.
   claim before row(move, singer, ring) {
     move == row.calls.size
@@ -30,6 +33,7 @@ pub fn print_run(edit run: Simulation, last_move: Size?, print: fn(Str)) {
     invariant is_noisy_for(run, noisy_moves)
     invariant run.moves == max(noisy_moves, last_move else run.order.size)
     invariant row.calls.size == (last_move else run.moves) + 1
+    invariant run == after_steps(old run, run.moves)
     invariant if last_move is none {
       last row(_, _, above) returned _ and above.counters == run.ring.counters
     }
@@ -50,6 +54,8 @@ pub fn print_rows(edit run: Simulation, moves: Size, print: fn(Str)) -> ignorabl
   claim (old run.history).is_prefix_of(run.history) and run.order == old run.order
   claim run.moves == moves and is_noisy_for(run, result)
   claim row.calls.size == run.moves + 1
+  claim run == after_steps(old run, moves)
+  claim before row(move, _, ring) { ring == after_steps(old run, move).ring }
   claim last row(_, _, above) returned _ and above.counters == run.ring.counters
   claim before row(move, singer, ring) {
     move == row.calls.size
@@ -69,6 +75,7 @@ pub fn print_rows(edit run: Simulation, moves: Size, print: fn(Str)) -> ignorabl
   while run.moves < moves {
     invariant is_noisy_for(run, noisy_moves) and run.moves <= moves
     invariant row.calls.size == run.moves + 1
+    invariant run == after_steps(old run, run.moves)
     invariant last row(_, _, above) returned _ and above.counters == run.ring.counters
 
     if not run.ring.is_settled() { noisy_moves += 1 }
@@ -76,6 +83,16 @@ pub fn print_rows(edit run: Simulation, moves: Size, print: fn(Str)) -> ignorabl
   }
 
   noisy_moves
+}
+
+spec fn after_steps(run: Simulation, moves: Int) -> Simulation {
+  if moves <= 0 { run } else { after_step(after_steps(run, moves - 1)) }
+}
+
+// This is only for proofs. A spec function can't assume that `step` returns.
+fn after_step(take run: Simulation) -> Simulation {
+  run.step()
+  run
 }
 
 // The run made just this many moves while several birds could sing.
