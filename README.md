@@ -16,6 +16,7 @@ copies it.
     out/cuckoo watch --clocks 1000 --scheduler unfair   # settles in about five seconds
     out/cuckoo settle --clocks 12 --seed 4              # full speed, printed as a chart
     out/cuckoo trace --start 0,2,0 --order 3,2,3,1      # a run of your own, move by move
+    out/cuckoo trace --clocks 6 --moves 30              # a trace of just that many moves
     out/cuckoo check --clocks 6                         # tries every state and every schedule
 
 In `watch`, a ♪ marks each bird that may sing, and equal counters share a color. In a window of at
@@ -83,6 +84,12 @@ that, `trace` prints the rows that lead up to it, and the others show nothing.
 
 A malformed list, a number out of range or options that disagree also exit with 2, and name the option.
 
+`trace --moves N` prints the rows for moves 0 to N, where N is 0 to 99999, so it can go on to show
+the birds taking their turns. It works with or without `--start` and `--order`, and changes no move.
+An order's moves count towards N, and those past N aren't shown. A forbidden move anywhere in the
+order still exits with 2, with no row past N. The last line is the same for every N: if the rows stop
+before the ring has settled, it names a move that's past them.
+
 With `--start`, `watch` opens paused. Space and `n` follow the order, and the heading says
 `given order` while it lasts. `s`, `x`, `↑`, `↓` and tab also drop the rest of it.
 
@@ -114,10 +121,13 @@ These hold for what you're told, with moves counted from the last scramble:
   It never resets the ring once the chart has begun.
 - Once their options are accepted, `settle` and `trace` exit with 2 just when the rule forbids a move
   of the order. Otherwise they begin at your start, and keep your order.
-- `trace` makes one row for each state. Each follows from the one above by the move of the clock that
-  it names, and a counter gets a ♪ just when its clock may sing. Unless a move is forbidden, it ends as
-  soon as the ring has settled and the order is used up, and its last line gives the move that first
-  left one bird.
+- `trace` numbers its rows from 0. Each follows from the one above by the move of the clock that it
+  names, and a counter gets a ♪ just when its clock may sing. Unless a move is forbidden, the rows end
+  at `--moves`, or without that, as soon as the ring has settled and the order is used up. Either way,
+  its last line gives the move that first left one bird. If a move is forbidden, the rows end just
+  before it, or at `--moves` if that's sooner.
+- Once a trace's run is set up, each row has the same ring wherever the rows end. That `--moves` has no
+  part in setting it up is only tested.
 - The status in `watch` says "Settled" just when one bird may sing. It then names that bird, and the
   move that first left one. Otherwise it gives the true numbers of birds and of moves. No other text
   starts with "Settled" while two birds may sing.
@@ -156,6 +166,8 @@ These hold for what you're told, with moves counted from the last scramble:
 - That both charts of the din are true, and that the keys and options work.
 - That a printed trace is the real run, with the moves of `settle`. Tests read generated traces back,
   and play them on a slow model.
+- That `--moves` is read and refused as described, and that printed traces of different lengths share
+  their rows under each scheduler. test/moves.sh runs the longest, with 100 clocks.
 - That the lists are read and refused as described, that the message names the first forbidden move,
   and that `watch` takes its start and order and drops the order on just those keys. test/order.sh runs
   the longest lists that Linux allows.
