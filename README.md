@@ -121,33 +121,37 @@ These hold for what you're told, with moves counted from the last scramble:
   It never resets the ring once the chart has begun.
 - Once their options are accepted, `settle` and `trace` exit with 2 just when the rule forbids a move
   of the order. Otherwise they begin at your start, and keep your order.
-- `trace` numbers its rows from 0. Each follows from the one above by the move of the clock that it
-  names, and a counter gets a ♪ just when its clock may sing. Unless a move is forbidden, the rows end
-  at `--moves`, or without that, as soon as the ring has settled and the order is used up. Either way,
-  its last line gives the move that first left one bird. If a move is forbidden, the rows end just
-  before it, or at `--moves` if that's sooner.
-- Once a trace's run is set up, each row has the same ring wherever the rows end. That `--moves` has no
-  part in setting it up is only tested.
+- `trace` counts its rows from 0, and each follows from the one above by one allowed move.
+- With no forbidden move, the rows end at `--moves`. Without `--moves`, they end as soon as the ring
+  has settled and the order is used up. The last line gives the move that first left one bird.
+- With a forbidden move, the rows end just before the move that the message names, or at `--moves` if
+  that's sooner. That those rows keep to your start and order is only tested.
+- Once a trace has begun, `--moves` changes no move. That it has no effect on the starting counters,
+  the order, the scheduler or the seed is only tested.
 - The status in `watch` says "Settled" just when one bird may sing. It then names that bird, and the
   move that first left one. Otherwise it gives the true numbers of birds and of moves. No other text
   starts with "Settled" while two birds may sing.
 - The count of moves in that status never passes 3n(n−1)/2. That the screen has room for such a
   count is only tested.
-- Once `watch` is on the screen, the ring changes only by its own moves, unless you press `s`, `x`,
-  `↑` or `↓`.
-- `check` refuses a ring just when it has over a billion states, and never reports a flaw that
-  isn't there. Its counts of states and of settled states are exact. No schedule from any state takes
-  more moves than it reports, and the slowest start can take that many. The rule allows its replay's
-  order, which settles that start in exactly that many. Its other sentences are rules from the first
-  list.
+- In `watch`, drawing the screen and handling keys change the ring only by its own moves, unless you
+  press `s`, `x`, `↑` or `↓`.
+- Once its options are accepted, `check` refuses a ring just when it has over a billion states. It
+  never reports a flaw that isn't there.
+- `check` counts the states and the settled states exactly. No schedule from any state takes more
+  moves than it finds. Its replay is allowed by the rule, and settles the slowest start in exactly that
+  many. The rest of its report repeats rules from the first list.
 
 ## Where the proofs stop
 
-- The proofs about `watch` end at the text that's handed to the screen library. The picture and the
-  colors have none, and nor does what each key does, apart from which ones may scramble.
-- For `check`, they cover the figures and that the report is printed, but not its wording, which
-  includes writing the replay as a command.
-- For `trace`, they cover the state that each row is made from, but not laying it out or printing it.
+- They start after the command line has been read. That the run gets the options that you typed is
+  only tested, and that includes turning `--order` into the clocks to move.
+- For `trace`, they cover the ring and the moving clock behind each row. That the printed row shows
+  those numbers, with each ♪ in the right place, is only tested.
+- For `check`, they cover the figures that it finds. That each is printed in the right sentence, and
+  that the replay is written as the right command, is only tested.
+- For `watch`, they end at the text that's handed to the screen library. They don't cover the code that
+  opens the screen and keeps it running, the picture or the colors. Nor do they say what each key does,
+  apart from which ones may scramble.
 - They don't rule out a crash in the command line, the drawing, `check` or a library, where some
   indexes and sums are checked at run time. They also assume that memory doesn't run out.
 
