@@ -1,7 +1,7 @@
 # Notes
 
 ## Open questions
-- What should the last line of `trace` say when `--moves` stops the rows before the ring has settled? The ticket has no such case, but says that the line stays as it is. So the run goes on unseen, and the line gives the move that really left one bird, which is past the last row. Giving the last row's move would break rule 7.
+None.
 
 ## What must always hold
 1. A clock sings only when Dijkstra's rule lets it, and then it changes its own counter and no other.
