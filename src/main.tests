@@ -619,3 +619,86 @@ test "--moves gives just its rows, and changes no move and no other line" with s
     }
   })
 }
+
+test "rounds skips no waiting bird" with scenarios {
+  expected = """
+    5 clocks with 6 values, rounds scheduler, seed 151
+
+     move  sang  counters
+        0     -  0  2♪ 1♪ 0♪ 2♪
+        1     5  0♪ 2♪ 1♪ 0♪ 0
+        2     4  0♪ 2♪ 1♪ 1  0♪
+        3     3  0♪ 2♪ 2  1♪ 0♪
+        4     2  0♪ 0  2♪ 1♪ 0♪
+        5     1  1  0♪ 2♪ 1♪ 0♪
+        6     5  1♪ 0♪ 2♪ 1♪ 1
+        7     4  1♪ 0♪ 2♪ 2  1♪
+        8     3  1♪ 0♪ 0  2♪ 1♪
+        9     2  1♪ 1  0♪ 2♪ 1♪
+       10     1  2  1♪ 0♪ 2♪ 1♪
+       11     5  2♪ 1♪ 0♪ 2♪ 2
+       12     4  2♪ 1♪ 0♪ 0  2♪
+       13     3  2♪ 1♪ 1  0♪ 2♪
+       14     2  2♪ 2  1♪ 0♪ 2♪
+       15     1  3  2♪ 1♪ 0♪ 2♪
+       16     5  3  2♪ 1♪ 0♪ 0
+       17     4  3  2♪ 1♪ 1  0♪
+       18     3  3  2♪ 2  1♪ 0♪
+       19     2  3  3  2♪ 1♪ 0♪
+       20     5  3  3  2♪ 1♪ 1
+       21     4  3  3  2♪ 2  1♪
+       22     3  3  3  3  2♪ 1♪
+       23     5  3  3  3  2♪ 2
+
+    One bird has the bellows after 23 moves.
+
+    """
+  with_tool(() => {
+    expect run_command("trace -n 5 --seed 151 --scheduler rounds")
+      == CommandResult { stdout: expected }
+  })
+}
+
+test "settle under rounds makes those moves too" with scenarios {
+  expected = """
+    5 clocks with 6 values, rounds scheduler, seed 151
+
+              moves   may sing
+                  0          4  ♪♪♪♪
+                 20          2  ♪♪
+                 23          1  ♪
+
+    One bird has the bellows after 23 moves.
+
+    """
+  with_tool(() => {
+    expect run_command("settle -n 5 --seed 151 --scheduler rounds")
+      == CommandResult { stdout: expected }
+  })
+}
+
+test "rounds goes on from the last clock of an order" with scenarios {
+  expected = """
+    6 clocks with 7 values, rounds scheduler, seed 1
+
+     move  sang  counters
+        0     -  0  1♪ 2♪ 3♪ 4♪ 5♪
+        1     3  0  1♪ 1  3♪ 4♪ 5♪
+        2     2  0  0  1♪ 3♪ 4♪ 5♪
+        3     6  0  0  1♪ 3♪ 4♪ 4
+        4     5  0  0  1♪ 3♪ 3  4♪
+        5     4  0  0  1♪ 1  3♪ 4♪
+        6     3  0  0  0  1♪ 3♪ 4♪
+        7     6  0  0  0  1♪ 3♪ 3
+        8     5  0  0  0  1♪ 1  3♪
+        9     4  0  0  0  0  1♪ 3♪
+       10     6  0  0  0  0  1♪ 1
+
+    One bird has the bellows after 10 moves.
+
+    """
+  with_tool(() => {
+    expect run_command("trace --start 0,1,2,3,4,5 --order 3 --scheduler rounds --seed 1")
+      == CommandResult { stdout: expected }
+  })
+}
