@@ -114,3 +114,83 @@ test "a given order isn't hurried, though the unfair scheduler will take over" {
 
   expect counts[0] == counts[1]
 }
+
+type SomeClocks = Int where 1 <= it <= 16
+type Interruption = scramble | scramble_chosen | turn | tab_round
+type Stretch { moves: u8, then: Interruption }
+type Stretches = List<Stretch> where it.size <= 4
+
+// Makes one move, and returns the clock whose counter changed.
+fn App.next_singer(edit self) -> u32 {
+  before = copy @run.ring.counters
+  @step()
+  for clock, counter in @run.ring.counters {
+    if counter != before[clock] { return u32(clock) }
+  }
+
+  panic("no clock sang")
+}
+
+fn App.interrupt(edit self, interruption: Interruption) {
+  @choose_next()
+  match interruption {
+    :scramble => @scramble()
+    :scramble_chosen => @scramble_chosen()
+    :turn => @turn_chosen(1)
+
+    // The other schedulers each make a move on the way back to this one.
+    :tab_round => for _ in Policy.all {
+      @step()
+      @switch_scheduler()
+    }
+  }
+}
+
+fn start_rounds(clocks: SomeClocks, seed: u64, picks: [u8]) -> App {
+  var run = Simulation.new(rule.Shape { clocks, values: clocks + 1 }, :rounds, seed)
+  expect run.follow(model.allowed_order(run.ring.counters, clocks + 1, picks)) is none
+  App.new(run)
+}
+
+test "rounds picks as the model does, after any order, scramble or tab" (
+  clocks: SomeClocks,
+  seed: u64,
+  picks: List<u8>,
+  stretches: Stretches,
+) {
+  var app = start_rounds(clocks, seed, picks)
+  for stretch in stretches {
+    var just_sang: u32? = none
+    for _ in 0..stretch.moves {
+      expected =
+        app.run.order.get(app.run.moves) else model.next_in_round(app.run.ring.counters, just_sang)
+      just_sang = app.next_singer()
+      expect just_sang == expected
+    }
+
+    app.interrupt(stretch.then)
+  }
+}
+
+test "under rounds, no bird is picked twice while another waits" (
+  clocks: SomeClocks,
+  seed: u64,
+  picks: List<u8>,
+) {
+  var app = start_rounds(clocks, seed, picks.first_items(3))
+  while app.run.is_following_order() { app.step() }
+
+  // For each clock, the birds that have been picked since it began to wait.
+  var ahead = List.filled(clocks, Set<u32>())
+  while not app.run.ring.is_settled() {
+    waiting = model.singers(app.run.ring.counters)
+    singer = app.next_singer()
+    for clock in 0..u32(clocks) {
+      if clock != singer and waiting.has(clock) {
+        expect ahead[clock].add(singer)
+      } else {
+        ahead[clock] = Set()
+      }
+    }
+  }
+}

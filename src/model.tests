@@ -28,3 +28,10 @@ pub fn allowed_order(start: [u32], values: Int, picks: [u8]) -> List<u32> {
 
   order
 }
+
+// The bird that `rounds` picks, in the words of README.md.
+pub fn next_in_round(counters: [u32], just_sang: u32?) -> u32 {
+  waiting = singers(counters)
+  below = waiting.filter(clock => just_sang is some(last) and clock < last)
+  below.max() else waiting.max() else panic("some clock can always move")
+}
