@@ -9,7 +9,7 @@ None.
 3. The din never grows: between scrambles, the number of birds entitled to sing never rises.
 4. However the memories are scrambled, and whoever the scheduler picks, the ring gets back to one bird without a reset.
 5. From then on exactly one bird has the bellows, and each takes its turn in order.
-6. A move takes the same work in a ring of any size, so a thousand clocks settle within seconds.
+6. A move takes the same work in a ring of any size, under every scheduler, so a thousand clocks settle within seconds.
 7. The ring that I'm shown is the real one: it's never called settled while two birds may sing.
 8. In a window of 40 by 20 or more, I can read all of the text, and it never covers the picture.
 9. The picture doesn't jump about while the class watches it: its place and size change only when the window's size does.
@@ -18,12 +18,13 @@ None.
 12. The replay from `check` settles in exactly as many moves as it reports.
 13. With `--moves N`, a trace that exits with 0 has exactly the rows 0 to N.
 14. `--moves` changes no move: with the same seed and other options, two traces have the same rows for as far as both go.
+15. Under `rounds`, no bird is picked twice while another waits throughout, unless I scramble or press tab.
 
 ## Other rules
 - A token is a clock's right to sing, so a ring has settled as soon as exactly one clock may sing, even if its counters still hold two unrelated values, as in 5 5 2 2.
-- A ring may have just one clock, which is its own predecessor. Counters have 32 bits, which limits the values to about four billion. A ring takes 12 bytes a clock, and `watch` keeps a few copies.
+- A ring may have just one clock, which is its own predecessor. Counters have 32 bits, which limits the values to about four billion. A ring takes 12 bytes a clock, or 16 under `rounds`, and `watch` keeps a few copies.
 - A run starts scrambled, unless it has `--start`. With the same seed and options, `trace` makes the same moves as `settle`, and so does `watch` until the user scrambles or switches the scheduler.
-- A seed gives the same later scrambles with `--start` as without it. The moves of `--order` use none of the scheduler's picks, so it makes its first when the order runs out.
+- A seed gives the same later scrambles with `--start` as without it. The moves of `--order` use none of the scheduler's picks, so it makes its first when the order runs out. An order may therefore pass over a waiting bird, even under `rounds`.
 - A number in `--start` or `--order` may have leading zeros. A clock that isn't in the ring is out of range, and not a forbidden move, so `trace` prints no rows for that order.
 - The last line of `trace` gives the move that first left one bird, even if the order or `--moves` went on, or the rows stopped sooner. That line and the heading have commas in their numbers, as in `settle`. The replay from `check` and the message about a forbidden move have none.
 - Clocks are numbered from 1 on the screen, and counters run from 0.

@@ -33,8 +33,13 @@ least 40 columns and 20 rows, all of the text is shown, and the picture has the 
 | `q` | quits |
 
 `watch` and `settle` take at most 1,000,000 clocks, and `trace` at most 100. `--values` sets how many
-values a counter has, and `--seed` repeats a run. `--scheduler` is `random`, `rounds`, which goes
-round the waiting birds, or `unfair`, which favors one token while it lasts.
+values a counter has, and `--seed` repeats a run. `--scheduler` is `random`, `rounds`, which is the
+fair one, or `unfair`, which favors one token while it lasts.
+
+Under `rounds`, the next bird is the highest-numbered one that may sing below the clock that just
+sang. If there's none, it's the highest-numbered of all that may sing. It also begins with that one
+after a start, a scramble or tab. After an order, it goes on from the order's last clock.
+
 The `settle` example prints:
 
     12 clocks with 13 values, random scheduler, seed 4

@@ -111,10 +111,7 @@ pub fn App.toggle_pause(edit self, now: Duration) {
 pub fn App.speed_up(edit self) { @pace = min(@pace * 2, max_pace) }
 pub fn App.slow_down(edit self) { @pace = @pace.ceil_div(2) }
 
-pub fn App.switch_scheduler(edit self) {
-  @run.scheduler.switch_policy()
-  @run.drop_order()
-}
+pub fn App.switch_scheduler(edit self) { @run.switch_scheduler() }
 
 pub fn App.choose_next(edit self) { @chosen = rule.next_clock(@chosen, @run.ring.shape.clocks) }
 

@@ -469,21 +469,21 @@ test "--moves goes round a ring that starts settled" with scenarios {
   })
 }
 
-test "--moves goes on after a scramble has settled" with scenarios {
+test "--moves cuts a scramble's run short" with scenarios {
   expected = """
     5 clocks with 6 values, rounds scheduler, seed 4
 
      move  sang  counters
         0     -  1♪ 5♪ 2♪ 5♪ 1♪
         1     5  1  5♪ 2♪ 5♪ 5
-        2     3  1  5♪ 5  5  5
-        3     2  1  1  5♪ 5  5
-        4     3  1  1  1  5♪ 5
-        5     4  1  1  1  1  5♪
-        6     5  1♪ 1  1  1  1
-        7     1  2  1♪ 1  1  1
+        2     4  1  5♪ 2♪ 2  5♪
+        3     3  1  5♪ 5  2♪ 5♪
+        4     2  1  1  5♪ 2♪ 5♪
+        5     5  1  1  5♪ 2♪ 2
+        6     4  1  1  5♪ 5  2♪
+        7     3  1  1  1  5♪ 2♪
 
-    One bird has the bellows after 2 moves.
+    One bird has the bellows after 8 moves.
 
     """
   with_tool(() => {
@@ -700,5 +700,28 @@ test "rounds goes on from the last clock of an order" with scenarios {
   with_tool(() => {
     expect run_command("trace --start 0,1,2,3,4,5 --order 3 --scheduler rounds --seed 1")
       == CommandResult { stdout: expected }
+  })
+}
+
+test "--moves goes on after a scramble has settled" with scenarios {
+  ending = """
+        8     5  1  1  1  5♪ 5
+        9     4  1  1  1  1  5♪
+       10     5  1♪ 1  1  1  1
+       11     1  2  1♪ 1  1  1
+
+    One bird has the bellows after 8 moves.
+
+    """
+  with_tool(() => {
+    expect run_command("trace -n 5 --scheduler rounds --seed 4 --moves 11").stdout.ends_with(ending)
+  })
+}
+
+test "old seeds give the same runs under random and unfair" with scenarios {
+  (policy, moves) = each(("random", "2,124"), ("unfair", "19,515"))
+  with_tool(() => {
+    expect run_command("settle -n 200 --seed 151 --scheduler {policy}").stdout
+      .ends_with("after {moves} moves.\n")
   })
 }

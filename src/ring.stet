@@ -77,19 +77,18 @@ pub fn Ring.slot_of(self, clock: Size) -> Size {
   @slots[clock]
 }
 
-// Plays the order on a copy of the ring, and returns how many moves come before a forbidden one.
-pub fn Ring.allowed_moves(self, order: [u32]) -> Size {
-  claim result <= order.size and is_allowed(@counters, order[..result], @shape.values)
-  claim if result < order.size {
-    not is_entitled(after_order(@counters, order[..result], @shape.values), order[result])
-  }
+// Makes the order's moves up to the first forbidden one, and returns how many it made.
+pub fn Ring.play(edit self, order: [u32]) -> Size {
+  claim @shape == old @shape
+  claim result <= order.size and is_allowed(old @counters, order[..result], @shape.values)
+  claim @counters == after_order(old @counters, order[..result], @shape.values)
+  claim if result < order.size { not is_entitled(@counters, order[result]) }
 
-  var trial = copy self
   for at, clock in order {
-    invariant trial.counters == after_order(@counters, order[..at], @shape.values)
+    invariant @counters == after_order(old @counters, order[..at], @shape.values)
 
-    if clock >= trial.shape.clocks or not trial.may_sing(clock) { return at }
-    trial.sing(trial.slot_of(clock))
+    if clock >= @shape.clocks or not @may_sing(clock) { return at }
+    @sing(@slot_of(clock))
   }
 
   order.size

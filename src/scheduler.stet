@@ -3,31 +3,46 @@
 must only panic explicitly
 
 import random
+import ./ring { Ring }
+import ./rota { Rota }
 
 pub type Policy =
   | random  // Any bird may be next.
-  | rounds  // It goes round the birds that are waiting.
+  | rounds  // It goes down the ring, and gives each waiting bird a turn.
   | unfair  // It favors one token for as long as that lasts.
 
-pub type Scheduler { pub readonly policy: Policy, rng: random.Rng, last_slot: Size = 0 }
+// Only `rounds` has birds in its rota, so the others don't pay for it.
+pub type Scheduler { pub readonly policy: Policy, rng: random.Rng, rota: Rota }
 
-pub fn Scheduler.new(policy: Policy, rng: random.Rng) -> Scheduler { Scheduler { policy, rng } }
-
-pub fn Scheduler.switch_policy(edit self) {
-  @policy = Policy.all[(Int(@policy) + 1) % Policy.all.size]
+pub fn Scheduler.new(policy: Policy, rng: random.Rng, ring: Ring) -> Scheduler {
+  var scheduler = Scheduler { policy, rng, rota: Rota.empty() }
+  scheduler.begin(ring)
+  scheduler
 }
 
-// Returns a slot in a list of this many singers. The list starts in ring order, so `rounds` and
-// `unfair` both move a token before the one behind it. That keeps tokens apart, and the din long.
-pub fn Scheduler.pick(edit self, singers: Size) -> Size {
-  require singers >= 1
-  claim result < singers
+// Gets ready to pick from this ring. No clock is below 0, so by default `rounds` begins at the top.
+pub fn Scheduler.begin(edit self, ring: Ring, below: Size = 0) {
+  @rota = if @policy is :rounds { Rota.new(ring, below) } else { Rota.empty() }
+}
 
-  @last_slot = match @policy {
-    :random => @rng.below(singers)
-    :rounds => if 1 <= @last_slot <= singers { @last_slot - 1 } else { singers - 1 }
-    :unfair => singers - 1
+pub fn Scheduler.switch_policy(edit self, ring: Ring) {
+  @policy = Policy.all[(Int(@policy) + 1) % Policy.all.size]
+  @begin(ring)
+}
+
+// Returns a slot in the ring's list of singers. The list starts in ring order, so `unfair` moves a
+// token before the one behind it, as `rounds` does. That keeps tokens apart, and the din long.
+pub inline fn Scheduler.pick(edit self, ring: Ring) -> Size {
+  claim result < ring.singers.size
+
+  match @policy {
+    :random => @rng.below(ring.singers.size)
+    :rounds => ring.slot_of(@rota.first())
+    :unfair => ring.singers.size - 1
   }
+}
 
-  @last_slot
+// Takes the ring as it is after the bird that was picked has sung.
+pub inline fn Scheduler.advance(edit self, ring: Ring) {
+  if @policy is :rounds { @rota.advance(ring) }
 }

@@ -1,25 +1,44 @@
-fn picks(policy: Policy, list_sizes: [Size]) -> List<Size> {
-  var scheduler = Scheduler.new(policy, random.new(1)), slots = List<Size>()
-  for singers in list_sizes { slots.push(scheduler.pick(singers)) }
-  slots
+import ./rule { Shape }
+
+fn ring_of(counters: List<u32>) -> Ring {
+  Ring.new(Shape { clocks: counters.size, values: counters.size + 1 }, counters)
+}
+
+// Returns the clocks that sing, counted from 1.
+fn singers(policy: Policy, start: List<u32>, moves: Size) -> List<Size> {
+  var ring = ring_of(start), clocks = List<Size>()
+  var scheduler = Scheduler.new(policy, random.new(1), ring)
+  for _ in 0..moves {
+    slot = scheduler.pick(ring)
+    clocks.push(ring.singers[slot] + 1)
+    ring.sing(slot)
+    scheduler.advance(ring)
+  }
+
+  clocks
 }
 
 test "random picks each singer about as often" {
-  slots = picks(:random, List.filled(3000, 3))
+  ring = ring_of([0, 2, 0])
+  var scheduler = Scheduler.new(:random, random.new(1), ring), slots = List<Size>()
+  for _ in 0..3000 { slots.push(scheduler.pick(ring)) }
   for slot in 0..3 { expect 900 < slots.count(picked => picked == slot) < 1100 }
 }
 
-test "rounds goes round the list, even as it shrinks" {
-  expect picks(:rounds, [3, 3, 3, 3, 3]) == [2, 1, 0, 2, 1]
-  expect picks(:rounds, [5, 3, 3, 1, 1]) == [4, 2, 1, 0, 0]
+test "rounds goes down the ring, even as the din thins" {
+  expect singers(:rounds, [0, 1, 2, 3, 4], 10) == [5, 4, 3, 2, 5, 4, 3, 5, 4, 5]
+  expect singers(:rounds, [0], 3) == [1, 1, 1]
 }
 
-test "unfair keeps to one slot" { expect picks(:unfair, [3, 3, 3, 2]) == [2, 2, 2, 1] }
+test "unfair keeps to one token" {
+  expect singers(:unfair, [0, 1, 1, 2, 2, 2], 6) == [4, 5, 6, 2, 3, 4]
+}
 
 test "switching reaches each policy and comes back" {
-  var scheduler = Scheduler.new(:random, random.new(1))
+  ring = ring_of([0])
+  var scheduler = Scheduler.new(:random, random.new(1), ring)
   for expected in [Policy.rounds, :unfair, :random] {
-    scheduler.switch_policy()
+    scheduler.switch_policy(ring)
     expect scheduler.policy == expected
   }
 }

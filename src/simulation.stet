@@ -18,7 +18,7 @@ pub data ForbiddenMove { move: Int, clock: Int }
 
 pub type Simulation {
   pub readonly ring: Ring,
-  pub scheduler: Scheduler,
+  pub readonly scheduler: Scheduler,
   pub readonly moves: Int = 0,  // since the last scramble
 
   // The clock that sings at each of the first moves, before the scheduler takes over.
@@ -52,7 +52,8 @@ pub fn Simulation.new(shape: Shape, policy: Policy, seed: u64) -> Simulation {
   ring = scrambled_ring(shape, edit scrambler)
   proof recovery.moves_left_is_bounded(ring.counters, ring.shape.values)
   history: ProofOnly<List<List<u32>>> = proof_only([ring.counters])
-  Simulation { ring, scheduler: Scheduler.new(policy, random.stream(seed, 1)), scrambler, history }
+  scheduler = Scheduler.new(policy, random.stream(seed, 1), ring)
+  Simulation { ring, scheduler, scrambler, history }
 }
 
 fn scrambled_ring(shape: Shape, edit rng: random.Rng) -> Ring {
@@ -65,6 +66,7 @@ pub fn Simulation.scramble(edit self) {
   @ring = scrambled_ring(@ring.shape, edit @scrambler)
   @moves = 0
   @order.clear()
+  @scheduler.begin(@ring)
   @history = proof_only([@ring.counters])
   proof recovery.moves_left_is_bounded(@ring.counters, @ring.shape.values)
 }
@@ -101,6 +103,7 @@ pub fn Simulation.set_counters(edit self, take counters: List<u32>) {
   @ring = Ring.new(@ring.shape, counters)
   @moves = 0
   @order.clear()
+  @scheduler.begin(@ring)
   @history = proof_only([@ring.counters])
   proof recovery.moves_left_is_bounded(@ring.counters, @ring.shape.values)
 }
@@ -121,13 +124,22 @@ pub fn Simulation.follow(edit self, order: [u32]) -> ForbiddenMove? {
       )
   }
 
-  allowed = @ring.allowed_moves(order)
+  var ending = copy @ring
+  allowed = ending.play(order)
   @order = copy order[..allowed]
+
+  // Beginning takes a pass over the ring, so it can't wait for the move that ends the order.
+  @scheduler.begin(ending, below: @order.last() else 0)
   order.get(allowed).map(clock => ForbiddenMove { move: allowed + 1, clock: clock + 1 })
 }
 
 pub fn Simulation.is_following_order(self) -> Bool { @moves < @order.size }
-pub fn Simulation.drop_order(edit self) { @order.clear() }
+
+// The new scheduler takes over at once, so this drops the rest of the order.
+pub fn Simulation.switch_scheduler(edit self) {
+  @order.clear()
+  @scheduler.switch_policy(@ring)
+}
 
 // Moves one clock, and returns it.
 pub inline fn Simulation.step(edit self) -> ignorable Size {
@@ -142,14 +154,11 @@ pub inline fn Simulation.step(edit self) -> ignorable Size {
   claim terminates
   claim never allocates
 
-  slot = if @is_following_order() {
-    @ring.slot_of(@order[@moves])
-  } else {
-    @scheduler.pick(@ring.singers.size)
-  }
-
+  is_picked = not @is_following_order()
+  slot = if is_picked { @scheduler.pick(@ring) } else { @ring.slot_of(@order[@moves]) }
   clock = @ring.singers[slot]
   @sing(slot)
+  if is_picked { @scheduler.advance(@ring) }
   clock
 }
 
@@ -188,11 +197,20 @@ pub fn Simulation.thin_to(edit self, singers: Size) {
     @step()
   }
 
-  // Asking about the order at each of these moves would make them a tenth slower.
-  while @ring.singers.size > singers {
-    decreases most_moves(@ring.shape.clocks) - @moves
+  // Asking about the order at each of these moves would make them a tenth slower, and so would
+  // asking whether there's a rota to keep.
+  if @scheduler.policy is :rounds {
+    while @ring.singers.size > singers {
+      decreases most_moves(@ring.shape.clocks) - @moves
 
-    slot = @scheduler.pick(@ring.singers.size)
-    @sing(slot)
+      @sing(@scheduler.pick(@ring))
+      @scheduler.advance(@ring)
+    }
+  } else {
+    while @ring.singers.size > singers {
+      decreases most_moves(@ring.shape.clocks) - @moves
+
+      @sing(@scheduler.pick(@ring))
+    }
   }
 }
