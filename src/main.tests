@@ -725,3 +725,11 @@ test "old seeds give the same runs under random and unfair" with scenarios {
       .ends_with("after {moves} moves.\n")
   })
 }
+
+test "a second order doesn't replace the first, nor one spelling the other" with scenarios {
+  with_tool(() => {
+    expect run_command("trace --start 0,2,0 --order 3 --order 2 --seed 1")
+      == refusal("--order was given twice")
+    expect run_command("settle -n 4 --clocks 4 --seed 1") == refusal("--clocks was given twice")
+  })
+}
