@@ -19,6 +19,7 @@ None.
 13. With `--moves N`, a trace that exits with 0 has exactly the rows 0 to N.
 14. `--moves` changes no move: with the same seed and other options, two traces have the same rows for as far as both go.
 15. Under `rounds`, no bird is picked twice while another waits throughout, unless I scramble or press tab.
+16. No option that I type is silently replaced by another.
 
 ## Other rules
 - A token is a clock's right to sing, so a ring has settled as soon as exactly one clock may sing, even if its counters still hold two unrelated values, as in 5 5 2 2.

@@ -88,6 +88,7 @@ that, `trace` prints the rows that lead up to it, and the others show nothing.
     cuckoo: move 2 of --order: clock 3 may not sing
 
 A malformed list, a number out of range or options that disagree also exit with 2, and name the option.
+So does any option with a value that's given twice, in any command, even if the values are the same.
 
 `trace --moves N` prints the rows for moves 0 to N, where N is 0 to 99999, so it can go on to show
 the birds taking their turns. It works with or without `--start` and `--order`, and changes no move.

@@ -330,5 +330,5 @@ fn Command.run(self) -> u8 {
 }
 
 fn main() -> u8 {
-  cli.read<Command>("cuckoo").run() catch e { report_usage(e) }
+  cli.read<Command>("cuckoo", reject_repeats: true).run() catch e { report_usage(e) }
 }

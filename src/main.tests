@@ -733,3 +733,27 @@ test "a second order doesn't replace the first, nor one spelling the other" with
     expect run_command("settle -n 4 --clocks 4 --seed 1") == refusal("--clocks was given twice")
   })
 }
+
+// The options come from the help, so this covers any that are added later.
+test "every command refuses any option twice, in any spelling, by its long name" with scenarios {
+  command = each("watch", "settle", "trace", "check")
+  with_tool(() => {
+    help = run_command("{command} --help").stdout
+    options = help.lines().filter(line => line.starts_with("  -") and not line.contains("--help"))
+    expect options.size >= 2
+    for line in options {
+      names = line.words()
+        .filter(word => word.starts_with("-"))
+        .first_items(if line.starts_with("  --") { 1 } else { 2 })
+        .map(name => copy name.trim_suffix(","))
+      long = names[names.size - 1]
+      value = if long == "--scheduler" { "rounds" } else { "3" }
+      for first in names {
+        for second in names.map(name => "{name} {value}") + ["{long}={value}", "{long} 0"] {
+          expect run_command("{command} {first} {value} {second}")
+            == refusal("{long} was given twice")
+        }
+      }
+    }
+  })
+}
