@@ -447,3 +447,14 @@ test "just the keys that scramble or switch the scheduler drop the order" {
     :wait | :step | :pause | :faster | :next | :previous => "given order"
   })
 }
+
+test "in a band, the first clock's mark is at the top, and the last clock's bird is before it" {
+  var terminal = open(9, 40, 20, values: 4294967295)
+  var run = copy terminal.state.run
+  run.set_counters([1, 1, 1, 1, 1, 1, 1, 1, 0])
+  terminal.state = App.new(run, is_paused: true)
+  (top, _) = terminal.read_everything()
+  rows = terminal.press("").lines().map(line => line.char_list())
+  expect rows[top].find('+') == 20 and not rows[top].has('♪')
+  expect rows.filter_map(row => row.find('♪')).first() is some(column) and column < 20
+}
