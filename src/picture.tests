@@ -165,6 +165,47 @@ test "each cell of a band shows its own clocks" (clocks: Crowd, pick: u16, seed:
   expect find(rows, '♪').size == birds
 }
 
+type Columns = Int where 40 <= it <= 81
+type Rows = Int where 8 <= it <= 18
+type Sparse = Int where 9 <= it <= 120
+
+// This takes only the cells' places from the layout, and finds each clock by its color.
+test "a band's stretches of color go clockwise from the top, and each begins with its mark" (
+  clocks: Sparse,
+  columns: Columns,
+  rows: Rows,
+  pick: u8,
+  seed: u64,
+) {
+  screen = Extent { columns, rows }
+  places = layout.band(clocks, screen).map(cell => cell.at)
+  has_room_for_counters =
+    layout.corners(clocks, Extent { columns: 12, rows: 1 }, screen) is not none
+  if has_room_for_counters { return }
+  expect places[0] == Point { column: columns / 2, row: 0 }
+
+  // Here every clock has another color than the one before.
+  striped = paint(List.filled_by(clocks, clock => u32(clock)), 0xffff_ffff, 0, screen)
+  stripes = places.map(at => striped[at.row][at.column].style.color)
+
+  counters = scrambled(clocks, 16, seed)
+  singers = model.singers(counters)
+  colors = List.filled_by(16, counter => house_color(u32(counter)))
+  picture = paint(counters, 0xffff_ffff, pick % clocks, screen)
+  var clock = -1
+  for index, at in places {
+    is_first = index == 0 or stripes[index] != stripes[index - 1]
+    if is_first { clock += 1 }
+    has_bird = is_first and singers.has(u32(clock))
+    is_chosen = is_first and clock == pick % clocks
+    glyph = picture[at.row][at.column]
+    expect glyph.char == if has_bird { '♪' } else if is_chosen { '+' } else { '░' }
+    expect glyph.style.reverse == is_chosen and glyph.style.color == colors[counters[clock]]
+  }
+
+  expect clock == clocks - 1
+}
+
 test "the pipe from the bellows leads to the lone bird" {
   clocks = each(12, 30, 1000)
   singer = clocks * each(0..12) / 12
