@@ -4,7 +4,7 @@ import math { tau }
 pub data Point { column: Int, row: Int }
 pub data Extent { columns: Size, rows: Size }
 
-// A cell of the screen that holds the clocks `from..to`. If that's none, it's just room before
+// A cell of the screen that holds the clocks `from..to`. If that's none, it's just room after
 // `from`.
 pub data Cell { at: Point, from: Size, to: Size }
 
@@ -46,7 +46,7 @@ fn overlaps(a: Point, b: Point, each: Extent) -> Bool {
 }
 
 // Shares out a thick oval among the clocks, in order. Each clock is in exactly one cell, so one
-// bird never looks like several.
+// bird never looks like several. If its share is several cells, it's in the first.
 pub fn band(clocks: Size, screen: Extent) -> List<Cell> {
   half_height = F64(screen.rows) / 2.0
   half_width = min(F64(screen.columns) / 2.0, half_height * max_columns_per_row)
@@ -65,7 +65,9 @@ pub fn band(clocks: Size, screen: Extent) -> List<Cell> {
   points.sort_by(point => point.0)
   List.filled_by(points.size, index => {
     from = index * clocks / points.size
-    Cell { at: points[index].1, from, to: (index + 1) * clocks / points.size }
+    is_first = index == 0 or (index - 1) * clocks / points.size < from
+    to = if is_first { max(from + 1, (index + 1) * clocks / points.size) } else { from }
+    Cell { at: points[index].1, from, to }
   })
 }
 

@@ -41,9 +41,10 @@ test "a band has every clock once, in order" (clocks: SomeClocks, columns: Side,
   cells = band(clocks, Extent { columns, rows })
   var covered = 0
   for cell in cells {
-    expect cell.from == covered and cell.from <= cell.to and cell.from < clocks
+    is_room = cell.from == cell.to
+    expect cell.from == covered - Int(is_room) and cell.from <= cell.to and cell.from < clocks
     expect 0 <= cell.at.column < columns and 0 <= cell.at.row < rows
-    covered = cell.to
+    if not is_room { covered = cell.to }
   }
 
   if columns >= 2 and rows >= 2 { expect covered == clocks }
