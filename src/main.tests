@@ -757,3 +757,14 @@ test "every command refuses any option twice, in any spelling, by its long name"
     }
   })
 }
+
+// A ring that starts settled, so that a test of a large one needs no moves.
+fn quiet_start(clocks: Size) -> Text { "--start 0{",0".repeat(clocks - 1)}" }
+
+test "settle warns of a long run, and carries on" with scenarios {
+  with_tool(() => {
+    result = run_command("settle {quiet_start(100_000)} --scheduler rounds --seed 1")
+    expect result.stderr == "cuckoo: this may take about 5,000,000,000 moves\n"
+    expect result.exit_code == 0 and result.stdout.ends_with("after 0 moves.\n")
+  })
+}
