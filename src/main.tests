@@ -768,3 +768,21 @@ test "settle warns of a long run, and carries on" with scenarios {
     expect result.exit_code == 0 and result.stdout.ends_with("after 0 moves.\n")
   })
 }
+
+test "just a run of over 30,000 clocks under rounds or unfair is warned of" with scenarios {
+  policy = each(Policy.all)
+  (clocks, moves) = each((30_000, ""), (30_001, "450,030,000"), (30_002, "450,060,002"))
+  is_long = policy is not :random and clocks > 30_000
+  command = "settle {quiet_start(clocks)} --scheduler {policy.name}"
+  with_tool(() => {
+    result = run_command("{command} --order 1,2")
+    expect result.exit_code == 0 and result.stdout.ends_with("after 0 moves.\n")
+    expect result.stderr == if is_long { "cuckoo: this may take about {moves} moves\n" } else { "" }
+
+    // A run that's refused gets no warning.
+    expect run_command("{command} -n 5")
+      == refusal("--clocks must be the number of counters in --start")
+    expect run_command("{command} --order 2")
+      == CommandResult { exit_code: 2, stderr: "cuckoo: move 1 of --order: clock 2 may not sing\n" }
+  })
+}
