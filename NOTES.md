@@ -34,5 +34,6 @@ None.
 - In `watch`, two texts go on separate rows unless they'd fit side by side at their longest, for that ring and seed. One that's still too wide breaks at a space, and a key stays with what it does. The status keeps the rows that it could ever need, so one may be blank. Under 40 columns or 20 rows, nothing wraps, and what doesn't fit ends in `…`.
 - `watch` draws houses if they fit, then bare counters, and then a band. The first clock is at the top and the rest follow clockwise, and only a house has the `*`. In a band, one ♪ may stand for several birds, a cell has the color of its first clock, and `+` is the chosen clock. A clock with several cells has its ♪ or `+` in the first of them, going clockwise, and its stretch of color begins there. There are 16 colors, so different counters can share one. Its chart of the din is logarithmic, and even one bird has a bar.
 - `settle` prints a row each time that the din has fallen by a third.
+- The warning from `settle` goes by the number of clocks and the scheduler alone, so it comes even if `--start` is already settled.
 - `check` refuses a ring with more than a billion states.
 - The exit code is 2 for a bad command line, a forbidden move or a ring that's too large to run, to trace or to check, 1 if `watch` has no terminal or `check` finds a flaw, 101 if the output can't be written, 141 if its pipe is closed, and 130 after Ctrl-C.

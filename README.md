@@ -54,8 +54,16 @@ The `settle` example prints:
     One bird has the bellows after 24 moves.
 
 At full speed a move takes about 7 ns while the ring fits in the processor's cache, so a thousand
-clocks settle in a few milliseconds. `check` takes four seconds for eight clocks. Nine is its most,
-and takes a gigabyte and a minute or two.
+clocks settle in a few milliseconds. But `rounds` and `unfair` need about half the square of the
+clocks in moves. With over 30,000 clocks under either, `settle` gives that number on standard error
+before its first move, and carries on. For 100,000 clocks, it prints:
+
+    cuckoo: this may take about 5,000,000,000 moves
+
+`watch` makes at most 25 million moves a second, whatever speed it shows, so in a large ring `+` may
+change nothing.
+
+`check` takes four seconds for eight clocks. Nine is its most, and takes a gigabyte and a minute or two.
 
 ## A run of your own
 

@@ -47,6 +47,10 @@ test "a tick's work is limited, and the rest isn't owed" {
   expect app.run.moves == max_moves_per_tick and app.songs_due <= 1.0
 }
 
+test "no speed makes more than 25 million moves a second" {
+  expect max_moves_per_tick * (1s.ms() / tick.ms()) == 25_000_000
+}
+
 test "an hour's suspension counts as a second" {
   var app = start(1)
   app.advance(1h)

@@ -36,6 +36,9 @@ type RunClocks = Int where 1 <= it <= max_run_clocks
 
 const default_clocks = 12
 
+// A ring of this size settles within seconds under any scheduler.
+const max_quick_clocks = 30_000
+
 data RunSize {
   clocks: RunClocks?,  // how many clocks (12 by default) are in the ring
 }
@@ -209,9 +212,17 @@ fn run_settle(size: RunSize, options: RunOptions) -> u8 {
   var (run, forbidden) = options.begin(shape, seed)
   if forbidden is some(move) { return report_forbidden(move) }
 
+  warn_if_long(shape.clocks, options.scheduler)
   print_heading(run, seed)
   settle.chart(edit run, line => Console.print(line))
   0
+}
+
+// `rounds` and `unfair` keep the tokens apart, so a ring's moves grow as the square of its size.
+fn warn_if_long(clocks: RunClocks, policy: Policy) {
+  if policy is :rounds | :unfair and clocks > max_quick_clocks {
+    io.print_error("cuckoo: this may take about {(clocks * clocks / 2).with_commas()} moves")
+  }
 }
 
 fn run_trace(size: TraceSize, options: RunOptions) -> u8 {
