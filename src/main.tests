@@ -106,12 +106,20 @@ test "check reports on every state" with scenarios {
 test "check refuses too few values and too many states" with scenarios {
   with_tool(() => {
     expect run_command("check -n 5 -k 5") == refusal("--values must be more than --clocks")
-    expect run_command("check -n 0") == refusal("--clocks must be 1 to 4294967294")
-    for clocks in [10, 1_000_001] {
-      expect run_command("check -n {clocks}") == CommandResult {
+    for ring in ["-n 9 -k 11", "-n 1 -k 1000000001"] {
+      expect run_command("check {ring}") == CommandResult {
         exit_code: 2,
         stderr: "cuckoo: that ring has over a billion states, which is too many to try\n",
       }
+    }
+  })
+}
+
+test "check takes 1 to 9 clocks, and says so" with scenarios {
+  with_tool(() => {
+    expect run_command("check --help").stdout.contains("in the ring (1 to 9)")
+    for clocks in ["0", "-1", "10", "10 -k 5", "1000001", "99999999999999999999"] {
+      expect run_command("check -n {clocks}") == refusal("--clocks must be 1 to 9")
     }
   })
 }
@@ -163,6 +171,16 @@ test "watch says so if there's no terminal" with scenarios {
   with_tool(() => {
     result = run_command("watch")
     expect result.exit_code == 1 and result.stderr.starts_with("cuckoo: can't use the terminal")
+  })
+}
+
+test "watch says so if its input is redirected" with scenarios {
+  input = each("", "q")
+  with_tool(() => {
+    process = start_command("watch", piped_input: input.bytes, has_terminal: true)
+    expect process.wait_for_exit(1s) == 1
+    expect screen(process).trim_end()
+      == "cuckoo: standard input must be a terminal (settle doesn't need one)"
   })
 }
 
