@@ -277,6 +277,9 @@ fn run_check(options: CheckOptions) -> u8 {
   spec values = options.values else (options.clocks + 1)
   claim result == if values.power(options.clocks) > 1_000_000_000 { 2 } else { 0 }
 
+  // Every number of clocks that's offered can really be checked.
+  claim if options.values is none { result == 0 }
+
   // The report that's printed is true of the ring that was asked for.
   claim if result == 0 {
     any every_state.try_all(tried) returned report {

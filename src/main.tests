@@ -184,6 +184,22 @@ test "watch says so if its input is redirected" with scenarios {
   })
 }
 
+test "watch blames its input just when that's all that's wrong" with scenarios {
+  (has_terminal, has_piped_output) = each((true, false), (true, true), (false, true))
+  with_tool(() => {
+    process = start_command(
+      "watch",
+      piped_input: "q".bytes,
+      has_piped_output: has_piped_output,
+      has_terminal: has_terminal,
+    )
+    expect process.wait_for_exit(1s) == 1
+    message = if has_terminal { screen(process) } else { process.stderr() }
+    expect message.contains("standard input must be a terminal") == not has_piped_output
+    expect message.contains("there's no terminal") == has_piped_output
+  })
+}
+
 test "a start sets the clocks, and the values keep their default" with scenarios {
   with_tool(() => {
     expect run_command("settle --start 0,2,0").stdout.starts_with("3 clocks with 4 values,")
