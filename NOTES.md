@@ -35,5 +35,6 @@ None.
 - `watch` draws houses if they fit, then bare counters, and then a band. The first clock is at the top and the rest follow clockwise, and only a house has the `*`. In a band, one ♪ may stand for several birds, a cell has the color of its first clock, and `+` is the chosen clock. A clock with several cells has its ♪ or `+` in the first of them, going clockwise, and its stretch of color begins there. There are 16 colors, so different counters can share one. Its chart of the din is logarithmic, and even one bird has a bar.
 - `settle` prints a row each time that the din has fallen by a third.
 - The warning from `settle` goes by the number of clocks and the scheduler alone, so it comes even if `--start` is already settled.
-- `check` refuses a ring with more than a billion states.
-- The exit code is 2 for a bad command line, a forbidden move or a ring that's too large to run, to trace or to check, 1 if `watch` has no terminal or `check` finds a flaw, 101 if the output can't be written, 141 if its pipe is closed, and 130 after Ctrl-C.
+- `check` takes 1 to 9 clocks, and refuses one of those with more than a billion states.
+- If standard input is redirected, `watch` says that it must be a terminal. If standard output is too, it says that there's no terminal.
+- The exit code is 2 for a bad command line, a forbidden move or a ring that's too large to run, to trace or to check, 1 if `watch` has no terminal to draw on or read from, or `check` finds a flaw, 101 if the output can't be written, 141 if its pipe is closed, and 130 after Ctrl-C.

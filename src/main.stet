@@ -2,6 +2,7 @@
 import cli
 import io
 import screen_io { ScreenIo }
+import system
 import terminal
 import extra/term_ui as ui
 import ./app { App }
@@ -74,9 +75,14 @@ RunOptions is cli.Cli {
   order as "--order LIST"
 }
 
+// Ten clocks have over a billion states, even with the fewest values.
+const max_check_clocks = 9
+
+type CheckClocks = Int where 1 <= it <= max_check_clocks
+
 data CheckOptions {
-  clocks: Clocks = 6,  // how many clocks are in the ring
-  values: Values?,     // how many values a counter has, if not one more than the clocks
+  clocks: CheckClocks = 6,  // how many clocks are in the ring
+  values: Values?,          // how many values a counter has, if not one more than the clocks
 } where has_enough_values(clocks, values), "--values must be more than --clocks"
 
 CheckOptions is cli.Cli { clocks as "-n --clocks", values as "-k --values" }
@@ -176,6 +182,10 @@ fn run_watch(size: RunSize, options: RunOptions) -> u8 {
       (edit draft, edit provider) => with ui.View = edit provider { view.show(edit draft, seed) },
     )
   }) catch e {
+    if e is system.FsError(:invalid) and not Terminal.is_terminal(:input) {
+      return io.report(1, "cuckoo: standard input must be a terminal (settle doesn't need one)")
+    }
+
     return io.report(1, "cuckoo: can't use the terminal: {e} (settle doesn't need one)")
   }
 
@@ -326,8 +336,13 @@ fn replay_command(shape: Shape, report: every_state.Report) -> Text {
 
 // By itself, cli doesn't name the limit if the number is too large for an Int.
 fn report_usage(e: cli.Error) -> u8 {
-  if e.reason is :invalid and e.name == "--clocks" and e.command != "check" {
-    max_clocks = if e.command == "trace" { max_trace_clocks } else { max_run_clocks }
+  if e.reason is :invalid and e.name == "--clocks" {
+    max_clocks = match e.command {
+      "check" => max_check_clocks
+      "trace" => max_trace_clocks
+      else => max_run_clocks
+    }
+
     return cli.report(misuse("--clocks must be 1 to {max_clocks}"))
   }
 
