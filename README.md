@@ -119,6 +119,8 @@ start, and under any scheduler or order:
 
 - Only a clock that the rule allows sings. Its counter changes as the rule says, and no other does.
 - While it has an order, each move is the one that the order names.
+- Under `rounds`, each pick follows the rule above, and no bird is picked twice while another waits
+  throughout, unless there's a scramble or a switch of scheduler in between. An order's moves aren't picks.
 - At least one clock can always move.
 - No move raises the number of birds that may sing.
 - A ring of n clocks is down to one bird within 3n(n−1)/2 moves of a scramble. src/recovery.stet
@@ -149,8 +151,8 @@ These hold for what you're told, with moves counted from the last scramble:
   count is only tested.
 - In `watch`, drawing the screen and handling keys change the ring only by its own moves, unless you
   press `s`, `x`, `↑` or `↓`.
-- Once its options are accepted, `check` refuses a ring just when it has over a billion states. It
-  never reports a flaw that isn't there.
+- Once its options are accepted, `check` refuses a ring just when it has over a billion states, which
+  it never has without `--values`. It never reports a flaw that isn't there.
 - `check` counts the states and the settled states exactly. No schedule from any state takes more
   moves than it finds. Its replay is allowed by the rule, and settles the slowest start in exactly that
   many. The rest of its report repeats rules from the first list.
@@ -172,10 +174,10 @@ These hold for what you're told, with moves counted from the last scramble:
 ## What's only tested
 
 - That a move takes the same work in a ring of any size. test/work.py counts instructions under
-  valgrind, and fails if a move takes a tenth more in a ring that's 10 times as large (`settle`, under
-  each scheduler) or 100 times (`watch`, before and after it settles). It's skipped without valgrind.
-  test/settle.sh also times rings of up to a million clocks. Drawing a frame and scrambling do take
-  longer in a larger ring.
+  valgrind, and fails if a move takes a tenth more in a ring that's 10 times as large, or more. It runs
+  `settle` and `watch` under each scheduler, and is skipped without valgrind. test/settle.sh also times
+  rings of up to a million clocks. Drawing a frame, scrambling and tabbing to `rounds` do take longer in
+  a larger ring.
 - That the picture is the real ring. Tests read each clock's counter, bird, roof, color and place
   back from it, and compare the screen with the ring after generated keys.
 - That from 40 by 20 up, the text is whole and clear of the picture, and the picture stays put. Tests
@@ -190,7 +192,9 @@ These hold for what you're told, with moves counted from the last scramble:
   and that `watch` takes its start and order and drops the order on just those keys. test/order.sh runs
   the longest lists that Linux allows.
 - That the replay takes the lowest clock at each move, and that the printed command runs it.
-- That scrambles are random, and that each scheduler picks as described.
+- That a repeated option is refused, that `settle` warns of just the long runs, and that `check` and
+  `watch` give the right reason when they can't start.
+- That scrambles are random, and that `random` and `unfair` pick as described.
 - That `check` would find a flaw if the rule had one. It's given every rule on four values that's one
   slip from Dijkstra's, and its verdict is compared with a slow model's. Its wording is compared with a
   sample, and scripts run it on eight clocks and (in slow/) on nine.

@@ -126,6 +126,7 @@ pub fn App.scramble(edit self) {
 }
 
 pub fn App.scramble_chosen(edit self) {
+  prove @chosen < @run.ring.shape.clocks
   @run.scramble_one(@chosen)
   @recovered_after = recovery_at_scramble(@run)
   @start_recovery()

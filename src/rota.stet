@@ -5,30 +5,185 @@ must only panic explicitly
 
 import ./ring { Ring }
 import ./rule
+import ./tokens { din, is_entitled, is_move, successor }
+import ./turns { is_next, steps_down }
 
 // The line starts at `birds[front]` and runs backward, wrapping round the list. It has as many
 // birds as the ring has singers. The din never grows, so there's always room.
-pub type Rota { birds: List<u32>, front: Size }
+pub type Rota {
+  birds: List<u32>,
+  front: Size,
 
-pub fn Rota.empty() -> Rota { Rota { birds: [], front: 0 } }
+  // The ring that these birds are waiting in, and the clock that they go on from.
+  pub readonly counters: ProofOnly<List<u32>>,
+  pub readonly last: ProofOnly<Size>,
+}
+  claim @counters.is_empty() or (@front < @birds.size and din(@counters) <= @birds.size)
+  claim @counters.is_empty() or is_lined_up(@birds, @front, @counters, @last)
 
-// Lines up the birds that may sing, starting with those below this clock.
-pub fn Rota.new(ring: Ring, below: Size) -> Rota {
-  birds = ring.singers.sorted()
-  lower = birds.partition_point(clock => clock < below)
-  Rota { front: (if lower > 0 { lower } else { birds.size }) - 1, birds }
+// The line has just the clocks that may sing, in order of how far they are below `last`.
+spec fn is_lined_up(birds: [u32], front: Int, counters: [u32], last: Int) -> Bool {
+  opaque
+  size = din(counters)
+  0 <= last < counters.size
+    and 1 <= size <= birds.size
+    and 0 <= front < birds.size
+    and (every at in 0..birds.size {
+      if place_of(at, front, birds.size) < size { is_entitled(counters, birds[at]) }
+    })
+    and (every clock in 0..counters.size {
+      if is_entitled(counters, clock) {
+        any at in 0..birds.size {
+          place_of(at, front, birds.size) < size and birds[at] == clock
+        }
+      }
+    })
+    and every ahead in 0..birds.size {
+      every behind in 0..birds.size {
+        if place_of(ahead, front, birds.size) < place_of(behind, front, birds.size) < size {
+          steps_down(last, birds[ahead], counters.size)
+            < steps_down(last, birds[behind], counters.size)
+        }
+      }
+    }
 }
 
-pub fn Rota.first(self) -> Size { @birds[@front] }
+// How many birds are ahead of the one at this index.
+spec fn place_of(at: Int, front: Int, room: Int) -> Int {
+  if at <= front { front - at } else { front - at + room }
+}
+
+pub fn Rota.empty() -> Rota {
+  Rota { birds: [], front: 0, counters: proof_only([]), last: proof_only(0) }
+}
+
+// Lines up the birds that may sing, starting with those below `last`.
+pub fn Rota.new(ring: Ring, last: Size) -> Rota {
+  proved require last < ring.shape.clocks
+  claim result.counters == ring.counters and result.last == last
+
+  birds = ring.singers.sorted()
+  lower = birds.partition_point(clock => clock < last)
+  front = (if lower > 0 { lower } else { birds.size }) - 1
+  Rota { birds, front, counters: proof_only(ring.counters), last: proof_only(last) }
+}
+
+pub fn Rota.first(self) -> Size {
+  proved require not @counters.is_empty()
+  claim is_next(@counters, @last, result)
+
+  @birds[@front]
+}
 
 // Takes the ring as it is after the first bird has sung.
-pub inline fn Rota.advance(edit self, ring: Ring) {
-  next = rule.next_clock(@first(), ring.shape.clocks)
-  @front = @index(1)
-  if ring.may_sing(next) { @birds[@index(ring.singers.size - 1)] = u32(next) }
+pub inline fn Rota.advance(edit self, ring: Ring, singer: Size) {
+  proved require is_next(@counters, @last, singer)
+  proved require tokens.is_ring(@counters, ring.shape.values)
+  proved require is_move(@counters, ring.counters, singer, ring.shape.values)
+  claim @counters == ring.counters and @last == singer
+
+  proof tokens.din_after_move(@counters, ring.counters, singer, ring.shape.values)
+  next = rule.next_clock(singer, ring.shape.clocks)
+  @front = index_of(1, @front, @birds.size)
+  if ring.may_sing(next) {
+    @birds[index_of(ring.singers.size - 1, @front, @birds.size)] = u32(next)
+  }
+
+  proof stays_lined_up(
+    old @birds,
+    old @front,
+    @counters,
+    @last,
+    @birds,
+    @front,
+    ring.counters,
+    singer,
+    ring.shape.values,
+  )
+  @counters = proof_only(ring.counters)
+  @last = proof_only(singer)
 }
 
-// Returns where this place in the line is kept in `birds`.
-fn Rota.index(self, place: Size) -> Size {
-  if place <= @front { @front - place } else { @front - place + @birds.size }
+// Returns where this place in the line is kept.
+fn index_of(place: Size, front: Size, room: Size) -> Int {
+  if place <= front { front - place } else { front - place + room }
+}
+
+proof fn stays_lined_up(
+  birds: [u32],
+  front: Int,
+  before: [u32],
+  last: Int,
+  new_birds: [u32],
+  new_front: Int,
+  after: [u32],
+  singer: Int,
+  values: Int,
+) {
+  spec room = birds.size
+  spec clocks = before.size
+  spec next = successor(singer, clocks)
+  spec back = if din(after) - 1 <= new_front {
+    new_front - din(after) + 1
+  } else {
+    new_front - din(after) + 1 + room
+  }
+
+  require is_lined_up(birds, front, before, last), is_next(before, last, singer)
+  require tokens.is_ring(before, values), is_move(before, after, singer, values)
+  require new_front == if front == 0 { room - 1 } else { front - 1 }
+  require new_birds.size == room
+  require every at in 0..room {
+    new_birds[at] == if at == back and is_entitled(after, next) { next } else { birds[at] }
+  }
+
+  claim is_lined_up(new_birds, new_front, after, singer)
+
+  tokens.din_after_move(before, after, singer, values)
+  tokens.never_silent(after)
+  prove birds[front] == singer
+
+  // If the next clock was waiting, it was at the back.
+  spec size = din(before)
+  spec old_back = if size - 1 <= front { front - size + 1 } else { front - size + 1 + room }
+  prove 0 <= old_back < room and place_of(old_back, front, room) == size - 1
+  prove if is_entitled(before, next) { last == next and birds[old_back] == next }
+  prove 0 <= back < room and place_of(back, new_front, room) == din(after) - 1
+
+  // The others keep their order, and each moves up a place.
+  spec others = din(after) - Int(is_entitled(after, next))
+  prove every at in 0..room {
+    if at != front {
+      place_of(at, new_front, room) == place_of(at, front, room) - 1
+    } else {
+      place_of(at, new_front, room) == room - 1
+    }
+  }
+
+  prove every at in 0..room {
+    if place_of(at, new_front, room) < others {
+      0 < place_of(at, front, room) < size
+        and new_birds[at] == birds[at]
+        and birds[at] != singer
+        and birds[at] != next
+        and is_entitled(after, birds[at])
+        and steps_down(singer, birds[at], clocks)
+          == steps_down(last, birds[at], clocks) - steps_down(last, singer, clocks)
+    }
+  }
+
+  prove every clock in 0..clocks {
+    if is_entitled(after, clock) and clock != next {
+      any at in 0..room {
+        place_of(at, new_front, room) < others and new_birds[at] == clock
+      }
+    }
+  }
+
+  prove if is_entitled(after, next) { new_birds[back] == next }
+  prove every at in 0..room {
+    if place_of(at, new_front, room) < others {
+      steps_down(singer, new_birds[at], clocks) < steps_down(singer, next, clocks)
+    }
+  }
 }

@@ -10,9 +10,10 @@ fn singers(policy: Policy, start: List<u32>, moves: Size) -> List<Size> {
   var scheduler = Scheduler.new(policy, random.new(1), ring)
   for _ in 0..moves {
     slot = scheduler.pick(ring)
-    clocks.push(ring.singers[slot] + 1)
+    clock = ring.singers[slot]
+    clocks.push(clock + 1)
     ring.sing(slot)
-    scheduler.advance(ring)
+    if policy is :rounds { scheduler.advance(ring, clock) }
   }
 
   clocks

@@ -5,10 +5,11 @@ must only panic explicitly
 import random
 import ./recovery { is_on_time, most_moves }
 import ./ring { Ring }
-import ./rule { Shape }
+import ./rule { Shape, Values }
 import ./scheduler { Policy, Scheduler }
 import ./schedules { after_order, is_allowed, keeps_to }
 import ./tokens
+import ./turns { goes_round, last_before }
 
 // How far to turn a counter. This can take any counter to any value.
 pub type Turn = Int where -0xffff_ffff < it < 0xffff_ffff
@@ -29,6 +30,10 @@ pub type Simulation {
 
   // The counters at the last scramble, and after each move since.
   pub readonly history: ProofOnly<List<List<u32>>>,
+
+  // The clock that made each of those moves, and how many had been made at the last switch.
+  pub readonly sang: ProofOnly<List<u32>> = proof_only([]),
+  pub readonly switched_at: ProofOnly<Int> = proof_only(0),
 }
   // `moves` counts the moves that really led here.
   claim @moves >= 0 and @history.size == @moves + 1 and @history[@moves] == @ring.counters
@@ -37,12 +42,58 @@ pub type Simulation {
   // The rule allows the whole order, and the first moves were the order's.
   claim keeps_to(@history, @order, @ring.shape.values)
 
+  // `sang` has the clocks that really moved.
+  claim turns.are_singers(@history, @sang, @ring.shape.values)
+  claim 0 <= @switched_at <= @moves and (@switched_at == 0 or @order.is_empty())
+
+  // `rounds` has kept to its rule since it took over from a scramble, a switch or an order.
+  claim if @scheduler.policy is :rounds {
+    goes_round(@history, @sang, @switched_at, max(@switched_at, @order.size))
+  }
+  claim is_ready_to_pick(@scheduler, @history, @sang, @switched_at, @order, @ring.shape.values)
+
   // Whatever the start, the order and the scheduler, the din is over within `most_moves`.
   claim if @moves >= most_moves(@ring.shape.clocks) { @ring.singers.size == 1 }
   claim is_on_time(@ring.counters, @ring.shape.values, @moves)
 
   // Not even a scramble changes the number of clocks or of values.
   claim every method { @ring.shape == old @ring.shape }
+
+  // Nothing else changes the policy, or lets `rounds` begin again in the middle of a run.
+  claim every method except [switch_scheduler] {
+    @scheduler.policy == old @scheduler.policy and @switched_at <= old @switched_at
+  }
+
+// The scheduler's next pick is from the ring as it is now, or as the order will leave it.
+spec fn is_ready_to_pick(
+  scheduler: Scheduler,
+  states: [List<u32>],
+  sang: [u32],
+  switched_at: Int,
+  order: [u32],
+  values: Values,
+) -> Bool {
+  opaque
+  states.size == sang.size + 1
+    and if sang.size < order.size {
+      scheduler.is_ready(after_order(states[0], order, values), order[order.size - 1])
+    } else {
+      scheduler.is_ready(states[sang.size], last_before(sang, switched_at, sang.size))
+    }
+}
+
+// Under `rounds`, no bird is picked twice while another waits throughout.
+pub proof fn rounds_is_fair(run: Simulation, waiting: Int, earlier: Int, later: Int) {
+  require run.scheduler.policy is :rounds
+  require max(run.switched_at, run.order.size) <= earlier < later < run.moves
+  require turns.waits(run.history, run.sang, waiting, earlier + 1, later + 1)
+  claim run.sang[earlier] != run.sang[later]
+
+  spec first = max(run.switched_at, run.order.size)
+  turns.picks_close_in(
+    run.history, run.sang, run.switched_at, first, run.ring.shape.values, waiting, earlier, later,
+  )
+}
 
 // Starts with every memory scrambled.
 pub fn Simulation.new(shape: Shape, policy: Policy, seed: u64) -> Simulation {
@@ -62,14 +113,7 @@ fn scrambled_ring(shape: Shape, edit rng: random.Rng) -> Ring {
   Ring.new(shape, counters)
 }
 
-pub fn Simulation.scramble(edit self) {
-  @ring = scrambled_ring(@ring.shape, edit @scrambler)
-  @moves = 0
-  @order.clear()
-  @scheduler.begin(@ring)
-  @history = proof_only([@ring.counters])
-  proof recovery.moves_left_is_bounded(@ring.counters, @ring.shape.values)
-}
+pub fn Simulation.scramble(edit self) { @start_from(scrambled_ring(@ring.shape, edit @scrambler)) }
 
 // Scrambles one clock's memory. Its counter always changes.
 pub fn Simulation.scramble_one(edit self, clock: Size) {
@@ -100,11 +144,19 @@ pub fn Simulation.set_counters(edit self, take counters: List<u32>) {
   require counters.size == @ring.shape.clocks, counters.all(counter => counter < @ring.shape.values)
   claim @ring.counters == old counters and @moves == 0 and @order.is_empty()
 
-  @ring = Ring.new(@ring.shape, counters)
+  @start_from(Ring.new(@ring.shape, counters))
+}
+
+fn Simulation.start_from(edit self, take ring: Ring) {
+  proved require ring.shape == @ring.shape
+
+  @ring = ring
   @moves = 0
   @order.clear()
   @scheduler.begin(@ring)
   @history = proof_only([@ring.counters])
+  @sang = proof_only([])
+  @switched_at = proof_only(0)
   proof recovery.moves_left_is_bounded(@ring.counters, @ring.shape.values)
 }
 
@@ -129,7 +181,7 @@ pub fn Simulation.follow(edit self, order: [u32]) -> ForbiddenMove? {
   @order = copy order[..allowed]
 
   // Beginning takes a pass over the ring, so it can't wait for the move that ends the order.
-  @scheduler.begin(ending, below: @order.last() else 0)
+  @scheduler.begin(ending, @order.last() else 0)
   order.get(allowed).map(clock => ForbiddenMove { move: allowed + 1, clock: clock + 1 })
 }
 
@@ -137,8 +189,11 @@ pub fn Simulation.is_following_order(self) -> Bool { @moves < @order.size }
 
 // The new scheduler takes over at once, so this drops the rest of the order.
 pub fn Simulation.switch_scheduler(edit self) {
+  claim @switched_at == @moves
+
   @order.clear()
   @scheduler.switch_policy(@ring)
+  @switched_at = proof_only(@moves)
 }
 
 // Moves one clock, and returns it.
@@ -154,20 +209,28 @@ pub inline fn Simulation.step(edit self) -> ignorable Size {
   claim terminates
   claim never allocates
 
-  is_picked = not @is_following_order()
-  slot = if is_picked { @scheduler.pick(@ring) } else { @ring.slot_of(@order[@moves]) }
-  clock = @ring.singers[slot]
-  @sing(slot)
-  if is_picked { @scheduler.advance(@ring) }
-  clock
+  if @is_following_order() {
+    @sing(@ring.slot_of(@order[@moves]), is_from_rota: false)
+  } else if @scheduler.policy is :rounds {
+    @sing(@scheduler.pick(@ring), is_from_rota: true)
+  } else {
+    @sing(@scheduler.pick(@ring), is_from_rota: false)
+  }
 }
 
-inline fn Simulation.sing(edit self, slot: Size) {
+// Returns the clock that sang. Each caller's `is_from_rota` is a constant, so that a move under
+// another scheduler doesn't pay for the rota.
+inline fn Simulation.sing(edit self, slot: Size, is_from_rota: Bool) -> ignorable Size {
   require slot < @ring.singers.size
   proved require if @is_following_order() { @ring.singers[slot] == @order[@moves] }
+  proved require is_from_rota == (@scheduler.policy is :rounds and not @is_following_order())
+  proved require if is_from_rota {
+    turns.is_next(@ring.counters, @scheduler.rota.last, @ring.singers[slot])
+  }
 
-  spec clock = @ring.singers[slot]
+  clock = @ring.singers[slot]
   @ring.sing(slot)
+  if is_from_rota { @scheduler.advance(@ring, clock) }
   proof recovery.stays_on_time(
     old @ring.counters,
     @ring.counters,
@@ -178,6 +241,8 @@ inline fn Simulation.sing(edit self, slot: Size) {
   proof recovery.moves_left_is_bounded(@ring.counters, @ring.shape.values)
   @moves += 1
   @history = proof_only(@history + [@ring.counters])
+  @sang = proof_only(@sang + [clock])
+  clock
 }
 
 // Moves clocks until no more than this many may sing.
@@ -203,14 +268,13 @@ pub fn Simulation.thin_to(edit self, singers: Size) {
     while @ring.singers.size > singers {
       decreases most_moves(@ring.shape.clocks) - @moves
 
-      @sing(@scheduler.pick(@ring))
-      @scheduler.advance(@ring)
+      @sing(@scheduler.pick(@ring), is_from_rota: true)
     }
   } else {
     while @ring.singers.size > singers {
       decreases most_moves(@ring.shape.clocks) - @moves
 
-      @sing(@scheduler.pick(@ring))
+      @sing(@scheduler.pick(@ring), is_from_rota: false)
     }
   }
 }
