@@ -70,10 +70,11 @@ def screen_when(terminal, is_ready):
 
 # Runs at full pace until the lone bird has made a million moves. Drawing visits every clock, so
 # this counts only what's done for keys and ticks.
-def watch_work(clocks):
+def watch_work(clocks, scheduler):
     ours, theirs = pty.openpty()
     fcntl.ioctl(theirs, termios.TIOCSWINSZ, struct.pack("HHHH", 10, 100, 0, 0))
-    command = counted(f"watch --seed 1 --clocks {clocks} --values 4000000000", "view.handle_events*")
+    options = f"--seed 1 --clocks {clocks} --values 4000000000 --scheduler {scheduler}"
+    command = counted(f"watch {options}", "view.handle_events*")
     child = subprocess.Popen(
         command,
         stdin=theirs,
@@ -116,4 +117,6 @@ if not shutil.which("valgrind"):
 expect_same_work("settle, random", lambda clocks: settle_work(clocks, "random"), 1000, 10_000)
 expect_same_work("settle, rounds", lambda clocks: settle_work(clocks, "rounds"), 200, 2000)
 expect_same_work("settle, unfair", lambda clocks: settle_work(clocks, "unfair"), 200, 2000)
-expect_same_work("watch", watch_work, 100, 10_000)
+expect_same_work("watch, random", lambda clocks: watch_work(clocks, "random"), 100, 10_000)
+expect_same_work("watch, rounds", lambda clocks: watch_work(clocks, "rounds"), 100, 1000)
+expect_same_work("watch, unfair", lambda clocks: watch_work(clocks, "unfair"), 100, 1000)
