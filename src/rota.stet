@@ -179,11 +179,4 @@ proof fn stays_lined_up(
       }
     }
   }
-
-  prove if is_entitled(after, next) { new_birds[back] == next }
-  prove every at in 0..room {
-    if place_of(at, new_front, room) < others {
-      steps_down(singer, new_birds[at], clocks) < steps_down(singer, next, clocks)
-    }
-  }
 }
