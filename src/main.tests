@@ -820,3 +820,108 @@ test "just a run of over 30,000 clocks under rounds or unfair is warned of" with
       == CommandResult { exit_code: 2, stderr: "cuckoo: move 1 of --order: clock 2 may not sing\n" }
   })
 }
+
+test "a start and an order may have leading zeros" with scenarios {
+  expected = """
+    3 clocks with 4 values, random scheduler, seed 1
+
+     move  sang  counters
+        0     -  0♪ 2♪ 0♪
+        1     3  0  2♪ 2
+        2     2  0  0  2♪
+
+    One bird has the bellows after 1 move.
+
+    """
+  with_tool(() => {
+    expect run_command("trace --start 000,02,0 --order 03,2 --seed 1")
+      == CommandResult { stdout: expected }
+  })
+}
+
+test "rounds takes over from an order, and --moves goes on after the ring settles" with scenarios {
+  expected = """
+    4 clocks with 5 values, rounds scheduler, seed 1
+
+     move  sang  counters
+        0     -  0♪ 2♪ 1♪ 0♪
+        1     1  1  2♪ 1♪ 0♪
+        2     4  1♪ 2♪ 1♪ 1
+        3     3  1♪ 2♪ 2  1♪
+        4     2  1♪ 1  2♪ 1♪
+        5     1  2  1♪ 2♪ 1♪
+        6     4  2♪ 1♪ 2♪ 2
+        7     3  2♪ 1♪ 1  2♪
+        8     2  2♪ 2  1♪ 2♪
+        9     1  3  2♪ 1♪ 2♪
+       10     4  3  2♪ 1♪ 1
+       11     3  3  2♪ 2  1♪
+       12     2  3  3  2♪ 1♪
+       13     4  3  3  2♪ 2
+       14     3  3  3  3  2♪
+       15     4  3♪ 3  3  3
+       16     1  4  3♪ 3  3
+
+    One bird has the bellows after 13 moves.
+
+    """
+  with_tool(() => {
+    expect run_command("trace --start 0,2,1,0 --order 1 --scheduler rounds --moves 16 --seed 1")
+      == CommandResult { stdout: expected }
+  })
+}
+
+test "unfair keeps to one token while it lasts" with scenarios {
+  expected = """
+    6 clocks with 7 values, unfair scheduler, seed 1
+
+     move  sang  counters
+        0     -  0  1♪ 1  2♪ 2  2
+        1     4  0  1♪ 1  1  2♪ 2
+        2     5  0  1♪ 1  1  1  2♪
+        3     6  0  1♪ 1  1  1  1
+        4     2  0  0  1♪ 1  1  1
+        5     3  0  0  0  1♪ 1  1
+        6     4  0  0  0  0  1♪ 1
+
+    One bird has the bellows after 3 moves.
+
+    """
+  with_tool(() => {
+    expect run_command("trace --start 0,1,1,2,2,2 --scheduler unfair --moves 6 --seed 1")
+      == CommandResult { stdout: expected }
+  })
+}
+
+test "settle charts no move of an order past the one that settles the ring" with scenarios {
+  expected = """
+    3 clocks with 4 values, random scheduler, seed 1
+
+              moves   may sing
+                  0          3  ♪♪♪
+                  1          1  ♪
+
+    One bird has the bellows after 1 move.
+
+    """
+  with_tool(() => {
+    expect run_command("settle --start 0,2,0 --order 3,2,3,1 --seed 1")
+      == CommandResult { stdout: expected }
+  })
+}
+
+test "check reports on a ring whose every state is settled" with scenarios {
+  expected = """
+    2 clocks with 3 values: tried every move from all 9 states.
+      Some clock can always move.
+      No move lets more birds sing.
+      Every schedule reaches one bird within 0 moves.
+      The slowest start is [0, 0].
+      In all 9 states with one bird, the bellows passes to the next clock.
+      Replay the slowest: cuckoo trace -k 3 --start 0,0
+
+    """
+  with_tool(() => {
+    expect run_command("check -n 2") == CommandResult { stdout: expected }
+  })
+}
