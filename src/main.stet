@@ -22,9 +22,12 @@ claim before Simulation.new(shape, _, _) { shape.clocks <= 1_000_000 }
 
 // Simulates a ring of cuckoo clocks that recovers from any scramble of their memories.
 type Command =
-  | watch(RunSize, RunOptions)    // watch the birds, and scramble them from the keyboard
-  | settle(RunSize, RunOptions)   // scramble a ring, run it at full speed and chart the din
-  | trace(TraceSize, RunOptions)  // print every state of a run, move by move
+  // watch the birds, and scramble them from the keyboard
+  | watch(RingSize<RunClocks>, RunOptions)
+  // scramble a ring, run it at full speed and chart the din
+  | settle(RingSize<RunClocks>, RunOptions)
+  // print every state of a run, move by move
+  | trace(RingSize<TraceClocks>, TraceLength, RunOptions)
   // confirm that a small ring recovers, by trying every state, and give a replay of the slowest run
   | check(CheckOptions)
 
@@ -32,31 +35,34 @@ Command is cli.Cli
 
 // In a larger ring, the keys would have to wait for each scramble.
 const max_run_clocks = 1_000_000
+const max_trace_clocks = 100
+
+// Ten clocks have over a billion states, even with the fewest values.
+const max_check_clocks = 9
 
 type RunClocks = Int where 1 <= it <= max_run_clocks
+type TraceClocks = Int where 1 <= it <= max_trace_clocks
+type CheckClocks = Int where 1 <= it <= max_check_clocks
 
 const default_clocks = 12
 
 // A ring of this size settles within seconds under any scheduler.
 const max_quick_clocks = 30_000
 
-data RunSize {
-  clocks: RunClocks?,  // how many clocks (12 by default) are in the ring
+// This is apart from the other options of a run, because its limit depends on the command.
+data RingSize<Count> {
+  clocks: Count?,  // how many clocks (12 by default) are in the ring
 }
 
-RunSize is cli.Cli { clocks as "-n --clocks" }
+RingSize<Count: cli.Cli> is cli.Cli { clocks as "-n --clocks" }
 
-const max_trace_clocks = 100
-
-type TraceClocks = Int where 1 <= it <= max_trace_clocks
 type TraceMoves = Int where 0 <= it <= 99_999
 
-data TraceSize {
-  clocks: TraceClocks?,  // how many clocks (12 by default) are in the ring
-  moves: TraceMoves?,    // print the rows for moves 0 to N, whether or not the ring has settled
+data TraceLength {
+  moves: TraceMoves?,  // print the rows for moves 0 to N, whether or not the ring has settled
 }
 
-TraceSize is cli.Cli { clocks as "-n --clocks" }
+TraceLength is cli.Cli
 
 data RunOptions {
   values: Values?,              // how many values a counter has, if not one more than the clocks
@@ -74,11 +80,6 @@ RunOptions is cli.Cli {
   start as "--start LIST",
   order as "--order LIST"
 }
-
-// Ten clocks have over a billion states, even with the fewest values.
-const max_check_clocks = 9
-
-type CheckClocks = Int where 1 <= it <= max_check_clocks
 
 data CheckOptions {
   clocks: CheckClocks = 6,  // how many clocks are in the ring
@@ -168,7 +169,7 @@ fn report_forbidden(forbidden: ForbiddenMove) -> u8 {
   io.report(2, "cuckoo: move {forbidden.move} of --order: clock {forbidden.clock} may not sing")
 }
 
-fn run_watch(size: RunSize, options: RunOptions) -> u8 {
+fn run_watch(size: RingSize<RunClocks>, options: RunOptions) -> u8 {
   shape = options.shape(size.clocks, max_run_clocks)
   seed = options.choose_seed()
   (run, forbidden) = options.begin(shape, seed)
@@ -198,7 +199,7 @@ fn run_watch(size: RunSize, options: RunOptions) -> u8 {
   }
 }
 
-fn run_settle(size: RunSize, options: RunOptions) -> u8 {
+fn run_settle(size: RingSize<RunClocks>, options: RunOptions) -> u8 {
   // Options that agree are refused just when the order has a forbidden move.
   claim fails == (RunOptions.shape failed _)
   claim every RunOptions.shape returned shape {
@@ -235,7 +236,7 @@ fn warn_if_long(clocks: RunClocks, policy: Policy) {
   }
 }
 
-fn run_trace(size: TraceSize, options: RunOptions) -> u8 {
+fn run_trace(size: RingSize<TraceClocks>, length: TraceLength, options: RunOptions) -> u8 {
   // Options that agree are refused just when the order has a forbidden move.
   claim fails == (RunOptions.shape failed _)
   claim every RunOptions.shape returned shape {
@@ -250,19 +251,19 @@ fn run_trace(size: TraceSize, options: RunOptions) -> u8 {
         and last Console.print(line) returned _
         and any moves in 0..=run.moves {
           tokens.settled_after(run.history, moves)
-            and run.moves == max(moves, size.moves else run.order.size)
+            and run.moves == max(moves, length.moves else run.order.size)
             and line == "One bird has the bellows after {moves.with_noun("move")}."
         }
     }
   }
 
   // The rows end at `--moves`, unless a forbidden move comes first.
-  claim if succeeds and result == 0 and size.moves is some(moves) {
+  claim if succeeds and result == 0 and length.moves is some(moves) {
     tracing.row.calls.size == moves + 1
   }
 
   claim every report_forbidden(forbidden) returned _ {
-    tracing.row.calls.size == min(forbidden.move, (size.moves else forbidden.move) + 1)
+    tracing.row.calls.size == min(forbidden.move, (length.moves else forbidden.move) + 1)
   }
 
   shape = options.shape(size.clocks, max_trace_clocks)
@@ -271,11 +272,15 @@ fn run_trace(size: TraceSize, options: RunOptions) -> u8 {
   print_heading(run, seed)
   if forbidden is some(move) {
     allowed = run.order.size
-    tracing.print_rows(edit run, min(allowed, size.moves else allowed), line => Console.print(line))
+    tracing.print_rows(
+      edit run,
+      min(allowed, length.moves else allowed),
+      line => Console.print(line),
+    )
     return report_forbidden(move)
   }
 
-  tracing.print_run(edit run, size.moves, line => Console.print(line))
+  tracing.print_run(edit run, length.moves, line => Console.print(line))
   0
 }
 
@@ -334,16 +339,13 @@ fn replay_command(shape: Shape, report: every_state.Report) -> Text {
   if order.items.is_empty() { command } else { "{command} --order {order}" }
 }
 
-// By itself, cli doesn't name the limit if the number is too large for an Int.
+// cli gives the range of `--clocks` when it refuses a number, unless that's too large for an Int.
+// So this reports any number that's out of range as cli would report 0.
 fn report_usage(e: cli.Error) -> u8 {
   if e.reason is :invalid and e.name == "--clocks" {
-    max_clocks = match e.command {
-      "check" => max_check_clocks
-      "trace" => max_trace_clocks
-      else => max_run_clocks
+    _ = cli.parse<Command>("cuckoo", [e.command, "--clocks", "0"]) catch out_of_range {
+      return cli.report(out_of_range)
     }
-
-    return cli.report(misuse("--clocks must be 1 to {max_clocks}"))
   }
 
   cli.report(e)
@@ -353,7 +355,7 @@ fn Command.run(self) -> u8 {
   match self {
     :watch(size, options) => run_watch(size, options)
     :settle(size, options) => run_settle(size, options)
-    :trace(size, options) => run_trace(size, options)
+    :trace(size, length, options) => run_trace(size, length, options)
     :check(options) => run_check(options)
   }
 }
