@@ -84,7 +84,7 @@ RunOptions is cli.Cli {
 data CheckOptions {
   clocks: CheckClocks = 6,  // how many clocks are in the ring
   values: Values?,          // how many values a counter has, if not one more than the clocks
-} where has_enough_values(clocks, values), "--values must be more than --clocks"
+}
 
 CheckOptions is cli.Cli { clocks as "-n --clocks", values as "-k --values" }
 
@@ -94,13 +94,17 @@ const fresh_seeds = 1_000_000
 // How long the screen has to close after a signal such as SIGTERM.
 const time_to_stop = 5s
 
-fn has_enough_values(clocks: Clocks, values: Values?) -> Bool {
-  values is not some(count) or count > clocks
+fn shape_of(clocks: Clocks, given_values: Values?, is_sized_by_start: Bool = false) -> Shape {
+  values = given_values else (clocks + 1)
+  if values <= clocks {
+    why: LogLine = if is_sized_by_start { ", which --start sets to {clocks}" } else { "" }
+    fail misuse("--values must be more than --clocks{why}")
+  }
+
+  Shape { clocks, values }
 }
 
-fn shape_of(clocks: Clocks, values: Values?) -> Shape {
-  Shape { clocks, values: values else (clocks + 1) }
-}
+fn CheckOptions.shape(self) -> Shape { shape_of(@clocks, @values) }
 
 fn RunOptions.choose_seed(self) -> u64 { @seed else u64(Random.below(fresh_seeds)) }
 
@@ -114,12 +118,7 @@ fn RunOptions.shape(self, given_clocks: RunClocks?, max_clocks: RunClocks) -> Sh
     fail misuse("--clocks must be the number of counters in --start")
   }
 
-  if not has_enough_values(clocks, @values) {
-    if @start is none { fail misuse("--values must be more than --clocks") }
-    fail misuse("--values must be more than --clocks, which --start sets to {clocks}")
-  }
-
-  shape = shape_of(clocks, @values)
+  shape = shape_of(clocks, @values, is_sized_by_start: @start is not none)
   if @start is some(start) and start.items.any(counter => counter >= shape.values) {
     fail misuse("every counter in --start must be below --values, which is {shape.values}")
   }
@@ -290,13 +289,16 @@ fn print_heading(run: Simulation, seed: u64) {
 
 fn run_check(options: CheckOptions) -> u8 {
   spec values = options.values else (options.clocks + 1)
-  claim result == if values.power(options.clocks) > 1_000_000_000 { 2 } else { 0 }
+  claim fails == (values <= options.clocks)
+  claim if succeeds {
+    result == if values.power(options.clocks) > 1_000_000_000 { 2 } else { 0 }
+  }
 
   // Every number of clocks that's offered can really be checked.
-  claim if options.values is none { result == 0 }
+  claim if options.values is none { succeeds and result == 0 }
 
   // The report that's printed is true of the ring that was asked for.
-  claim if result == 0 {
+  claim if succeeds and result == 0 {
     any every_state.try_all(tried) returned report {
       tried.clocks == options.clocks
         and tried.values == values
@@ -306,7 +308,7 @@ fn run_check(options: CheckOptions) -> u8 {
     }
   }
 
-  shape = shape_of(options.clocks, options.values)
+  shape = options.shape()
   report = every_state.try_all(shape) catch e {
     return match e {
       every_state.TooManyStates(_) =>
