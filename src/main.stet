@@ -106,8 +106,6 @@ fn shape_of(clocks: Clocks, given_values: Values?, is_sized_by_start: Bool = fal
 
 fn CheckOptions.shape(self) -> Shape { shape_of(@clocks, @values) }
 
-fn RunOptions.choose_seed(self) -> u64 { @seed else u64(Random.below(fresh_seeds)) }
-
 fn misuse(message: LogLine) -> cli.Error { cli.invalid("cuckoo", message) }
 
 // Fails unless the options agree with each other, and with `--clocks` if that was given.
@@ -148,12 +146,26 @@ spec fn RunOptions.is_obeyed_by(self, run: Simulation) -> Bool {
   (@start is not some(start) or run.history[0] == start.items) and run.order == @singers()
 }
 
-// The run follows the order up to its first forbidden move, if it has one.
-fn RunOptions.begin(self, shape: Shape, seed: u64) -> (Simulation, ForbiddenMove?) {
-  proved require @order is none or @start is not none
-  claim result.0.ring.shape == shape and result.0.moves == 0
-  claim (result.1 is none) == @is_allowed(shape.values)
-  claim if result.1 is none { @is_obeyed_by(result.0) }
+// A run that's ready for its first move. It has the order up to any forbidden move.
+data Opening { run: Simulation, seed: u64, forbidden: ForbiddenMove? }
+
+fn RunOptions.open(self, given_clocks: RunClocks?, max_clocks: RunClocks) -> Opening {
+  claim fails == (RunOptions.shape failed _)
+  claim every RunOptions.shape returned shape { succeeds and result.run.ring.shape == shape }
+  claim if succeeds {
+    result.run.moves == 0
+      and (result.forbidden is none) == @is_allowed(result.run.ring.shape.values)
+  }
+
+  claim if succeeds {
+    match result.forbidden {
+      none => @is_obeyed_by(result.run)
+      some(forbidden) => forbidden.move == result.run.order.size + 1
+    }
+  }
+
+  shape = @shape(given_clocks, max_clocks)
+  seed = @seed else u64(Random.below(fresh_seeds))
 
   // The opening scramble is always drawn, so that a start doesn't change the seed's later ones.
   var run = Simulation.new(shape, @scheduler, seed)
@@ -161,7 +173,7 @@ fn RunOptions.begin(self, shape: Shape, seed: u64) -> (Simulation, ForbiddenMove
   // allow(slow-guard): it reads the start just once.
   if @start is some(start) { run.set_counters(start.items) }
   forbidden = run.follow(@singers())
-  (run, forbidden)
+  Opening { run, seed, forbidden }
 }
 
 fn report_forbidden(forbidden: ForbiddenMove) -> u8 {
@@ -169,9 +181,7 @@ fn report_forbidden(forbidden: ForbiddenMove) -> u8 {
 }
 
 fn run_watch(size: RingSize<RunClocks>, options: RunOptions) -> u8 {
-  shape = options.shape(size.clocks, max_run_clocks)
-  seed = options.choose_seed()
-  (run, forbidden) = options.begin(shape, seed)
+  Opening { run, seed, forbidden } = options.open(size.clocks, max_run_clocks)
   if forbidden is some(move) { return report_forbidden(move) }
 
   var state = App.new(run, is_paused: options.start is not none)
@@ -199,12 +209,6 @@ fn run_watch(size: RingSize<RunClocks>, options: RunOptions) -> u8 {
 }
 
 fn run_settle(size: RingSize<RunClocks>, options: RunOptions) -> u8 {
-  // Options that agree are refused just when the order has a forbidden move.
-  claim fails == (RunOptions.shape failed _)
-  claim every RunOptions.shape returned shape {
-    succeeds and result == if options.is_allowed(shape.values) { 0 } else { 2 }
-  }
-
   // The last line gives the move that left one bird, in a ring of the size that was asked for.
   claim if succeeds and result == 0 {
     any settle.chart(run, _) returned _ {
@@ -217,12 +221,10 @@ fn run_settle(size: RingSize<RunClocks>, options: RunOptions) -> u8 {
     }
   }
 
-  shape = options.shape(size.clocks, max_run_clocks)
-  seed = options.choose_seed()
-  var (run, forbidden) = options.begin(shape, seed)
+  var Opening { run, seed, forbidden } = options.open(size.clocks, max_run_clocks)
   if forbidden is some(move) { return report_forbidden(move) }
 
-  warn_if_long(shape.clocks, options.scheduler)
+  warn_if_long(run.ring.shape.clocks, options.scheduler)
   print_heading(run, seed)
   settle.chart(edit run, line => Console.print(line))
   0
@@ -236,12 +238,6 @@ fn warn_if_long(clocks: RunClocks, policy: Policy) {
 }
 
 fn run_trace(size: RingSize<TraceClocks>, length: TraceLength, options: RunOptions) -> u8 {
-  // Options that agree are refused just when the order has a forbidden move.
-  claim fails == (RunOptions.shape failed _)
-  claim every RunOptions.shape returned shape {
-    succeeds and result == if options.is_allowed(shape.values) { 0 } else { 2 }
-  }
-
   // It goes on until the ring has settled and `--moves`, or else the order, is used up. It says
   // when the ring settled.
   claim if succeeds and result == 0 {
@@ -265,9 +261,7 @@ fn run_trace(size: RingSize<TraceClocks>, length: TraceLength, options: RunOptio
     tracing.row.calls.size == min(forbidden.move, (length.moves else forbidden.move) + 1)
   }
 
-  shape = options.shape(size.clocks, max_trace_clocks)
-  seed = options.choose_seed()
-  var (run, forbidden) = options.begin(shape, seed)
+  var Opening { run, seed, forbidden } = options.open(size.clocks, max_trace_clocks)
   print_heading(run, seed)
   if forbidden is some(move) {
     allowed = run.order.size
@@ -354,6 +348,14 @@ fn report_usage(e: cli.Error) -> u8 {
 }
 
 fn Command.run(self) -> u8 {
+  // Options that agree are refused just when the order has a forbidden move.
+  claim if self is :settle(_, options) | :trace(_, _, options) {
+    fails == (RunOptions.shape failed _)
+      and every RunOptions.shape returned shape {
+        succeeds and result == if options.is_allowed(shape.values) { 0 } else { 2 }
+      }
+  }
+
   match self {
     :watch(size, options) => run_watch(size, options)
     :settle(size, options) => run_settle(size, options)
