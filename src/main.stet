@@ -6,13 +6,17 @@ import system
 import terminal
 import extra/term_ui as ui
 import ./app { App }
+import ./command_line {
+  CheckOptions, RingSize, RunClocks, RunOptions, TraceClocks, TraceLength, max_run_clocks,
+  max_trace_clocks,
+}
 import ./every_state
 import ./number_list { NumberList }
-import ./rule { Clocks, Shape, Values }
+import ./opening { Opening, print_heading, report_forbidden }
+import ./rule { Shape }
 import ./scheduler { Policy }
-import ./schedules
 import ./settle
-import ./simulation { ForbiddenMove, Simulation }
+import ./simulation { Simulation }
 import ./tokens
 import ./tracing
 import ./view
@@ -33,155 +37,14 @@ type Command =
 
 Command is cli.Cli
 
-// In a larger ring, the keys would have to wait for each scramble.
-const max_run_clocks = 1_000_000
-const max_trace_clocks = 100
-
-// Ten clocks have over a billion states, even with the fewest values.
-const max_check_clocks = 9
-
-type RunClocks = Int where 1 <= it <= max_run_clocks
-type TraceClocks = Int where 1 <= it <= max_trace_clocks
-type CheckClocks = Int where 1 <= it <= max_check_clocks
-
-const default_clocks = 12
-
 // A ring of this size settles within seconds under any scheduler.
 const max_quick_clocks = 30_000
-
-// This is apart from the other options of a run, because its limit depends on the command.
-data RingSize<Count> {
-  clocks: Count?,  // how many clocks (12 by default) are in the ring
-}
-
-RingSize<Count: cli.Cli> is cli.Cli { clocks as "-n --clocks" }
-
-type TraceMoves = Int where 0 <= it <= 99_999
-
-data TraceLength {
-  moves: TraceMoves?,  // print the rows for moves 0 to N, whether or not the ring has settled
-}
-
-TraceLength is cli.Cli
-
-data RunOptions {
-  values: Values?,              // how many values a counter has, if not one more than the clocks
-  scheduler: Policy = :random,  // how the next bird is chosen
-  seed: u64?,                   // repeat the run that had this seed
-  // these counters, as in 0,2,0, replace the opening scramble and set --clocks (watch opens paused)
-  start: NumberList?,
-  // the clock that sings at each of the first moves, as in 3,2,3,1 (needs --start)
-  order: NumberList?,
-}
-
-RunOptions is cli.Cli {
-  values as "-k --values",
-  scheduler as "--scheduler",
-  start as "--start LIST",
-  order as "--order LIST"
-}
-
-data CheckOptions {
-  clocks: CheckClocks = 6,  // how many clocks are in the ring
-  values: Values?,          // how many values a counter has, if not one more than the clocks
-}
-
-CheckOptions is cli.Cli { clocks as "-n --clocks", values as "-k --values" }
-
-// A fresh seed is short enough to copy from a screen.
-const fresh_seeds = 1_000_000
 
 // How long the screen has to close after a signal such as SIGTERM.
 const time_to_stop = 5s
 
-fn shape_of(clocks: Clocks, given_values: Values?, is_sized_by_start: Bool = false) -> Shape {
-  values = given_values else (clocks + 1)
-  if values <= clocks {
-    why: LogLine = if is_sized_by_start { ", which --start sets to {clocks}" } else { "" }
-    fail misuse("--values must be more than --clocks{why}")
-  }
-
-  Shape { clocks, values }
-}
-
-fn CheckOptions.shape(self) -> Shape { shape_of(@clocks, @values) }
-
-fn misuse(message: LogLine) -> cli.Error { cli.invalid("cuckoo", message) }
-
-// Fails unless the options agree with each other, and with `--clocks` if that was given.
-fn RunOptions.shape(self, given_clocks: RunClocks?, max_clocks: RunClocks) -> Shape {
-  clocks = @start?.items.size else given_clocks else default_clocks
-  if not (1 <= clocks <= max_clocks) { fail misuse("--start must have 1 to {max_clocks} counters") }
-  if given_clocks is some(given) and given != clocks {
-    fail misuse("--clocks must be the number of counters in --start")
-  }
-
-  shape = shape_of(clocks, @values, is_sized_by_start: @start is not none)
-  if @start is some(start) and start.items.any(counter => counter >= shape.values) {
-    fail misuse("every counter in --start must be below --values, which is {shape.values}")
-  }
-
-  if @order is some(order) {
-    if @start is none { fail misuse("--order needs --start") }
-    if not order.items.all(clock => 1 <= clock <= clocks) {
-      fail misuse("every clock in --order must be 1 to {clocks}")
-    }
-  }
-
-  shape
-}
-
-// The clocks of `--order`, counted from 0.
-fn RunOptions.singers(self) -> List<u32> {
-  order = @order else return []
-  order.items.map(clock => clock - 1)
-}
-
-spec fn RunOptions.is_allowed(self, values: Values) -> Bool {
-  @start is not some(start) or schedules.is_allowed(start.items, @singers(), values)
-}
-
-// The run began at the given start, if there's one, and has the whole order.
-spec fn RunOptions.is_obeyed_by(self, run: Simulation) -> Bool {
-  (@start is not some(start) or run.history[0] == start.items) and run.order == @singers()
-}
-
-// A run that's ready for its first move. It has the order up to any forbidden move.
-data Opening { run: Simulation, seed: u64, forbidden: ForbiddenMove? }
-
-fn RunOptions.open(self, given_clocks: RunClocks?, max_clocks: RunClocks) -> Opening {
-  claim fails == (RunOptions.shape failed _)
-  claim every RunOptions.shape returned shape { succeeds and result.run.ring.shape == shape }
-  claim if succeeds {
-    result.run.moves == 0
-      and (result.forbidden is none) == @is_allowed(result.run.ring.shape.values)
-  }
-
-  claim if succeeds {
-    match result.forbidden {
-      none => @is_obeyed_by(result.run)
-      some(forbidden) => forbidden.move == result.run.order.size + 1
-    }
-  }
-
-  shape = @shape(given_clocks, max_clocks)
-  seed = @seed else u64(Random.below(fresh_seeds))
-
-  // The opening scramble is always drawn, so that a start doesn't change the seed's later ones.
-  var run = Simulation.new(shape, @scheduler, seed)
-
-  // allow(slow-guard): it reads the start just once.
-  if @start is some(start) { run.set_counters(start.items) }
-  forbidden = run.follow(@singers())
-  Opening { run, seed, forbidden }
-}
-
-fn report_forbidden(forbidden: ForbiddenMove) -> u8 {
-  io.report(2, "cuckoo: move {forbidden.move} of --order: clock {forbidden.clock} may not sing")
-}
-
 fn run_watch(size: RingSize<RunClocks>, options: RunOptions) -> u8 {
-  Opening { run, seed, forbidden } = options.open(size.clocks, max_run_clocks)
+  Opening { run, seed, forbidden } = Opening.new(options, size.clocks, max_run_clocks)
   if forbidden is some(move) { return report_forbidden(move) }
 
   var state = App.new(run, is_paused: options.start is not none)
@@ -221,7 +84,7 @@ fn run_settle(size: RingSize<RunClocks>, options: RunOptions) -> u8 {
     }
   }
 
-  var Opening { run, seed, forbidden } = options.open(size.clocks, max_run_clocks)
+  var Opening { run, seed, forbidden } = Opening.new(options, size.clocks, max_run_clocks)
   if forbidden is some(move) { return report_forbidden(move) }
 
   warn_if_long(run.ring.shape.clocks, options.scheduler)
@@ -261,7 +124,7 @@ fn run_trace(size: RingSize<TraceClocks>, length: TraceLength, options: RunOptio
     tracing.row.calls.size == min(forbidden.move, (length.moves else forbidden.move) + 1)
   }
 
-  var Opening { run, seed, forbidden } = options.open(size.clocks, max_trace_clocks)
+  var Opening { run, seed, forbidden } = Opening.new(options, size.clocks, max_trace_clocks)
   print_heading(run, seed)
   if forbidden is some(move) {
     allowed = run.order.size
@@ -275,10 +138,6 @@ fn run_trace(size: RingSize<TraceClocks>, length: TraceLength, options: RunOptio
 
   tracing.print_run(edit run, length.moves, line => Console.print(line))
   0
-}
-
-fn print_heading(run: Simulation, seed: u64) {
-  Console.print("{run.ring.shape}, {run.scheduler.policy.name} scheduler, seed {seed}\n")
 }
 
 fn run_check(options: CheckOptions) -> u8 {
