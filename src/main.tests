@@ -1,6 +1,9 @@
 // These tests run the real main on a simulated machine.
 import extra/tui
 import server/scenarios { CommandResult, HostProcess, becomes_true, run_command, start_command }
+import ./number_list { NumberList }
+import ./rule { Shape }
+import ./scheduler { Policy }
 
 fn with_tool(scene: fn()) { scenarios.run(main, autostart: false, scene) }
 
