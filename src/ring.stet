@@ -94,11 +94,11 @@ pub fn Ring.play(edit self, order: [u32]) -> Size {
   order.size
 }
 
-// Lets the clock at `singers[slot]` sing. Only it and its successor read the counter that changes,
-// so only they can join or leave the list.
-pub fn Ring.sing(edit self, slot: Size) {
+// Lets the clock at `singers[slot]` sing, and returns it. Only it and its successor read the
+// counter that changes, so only they can join or leave the list.
+pub fn Ring.sing(edit self, slot: Size) -> ignorable Size {
   require slot < @singers.size
-  claim @shape == old @shape
+  claim @shape == old @shape and result == (old @singers)[slot]
   claim is_move(old @counters, @counters, (old @singers)[slot], @shape.values)
 
   // The din never grows.
@@ -122,17 +122,18 @@ pub fn Ring.sing(edit self, slot: Size) {
   proof tokens.never_silent(@counters)
 
   // A lone clock is its own successor, so it keeps the token.
-  if next == clock { return }
+  if next == clock { return clock }
 
   can_next_sing = is_singer(@counters, next)
   if can_next_sing and not could_next_sing {
     @singers[slot] = u32(next)
     @slots[next] = u32(slot)
-    return
+    return clock
   }
 
   silence(edit @singers, edit @slots, clock)
   if could_next_sing and not can_next_sing { silence(edit @singers, edit @slots, next) }
+  clock
 }
 
 fn is_singer(counters: [u32], clock: Size) -> Bool {

@@ -1,5 +1,5 @@
-// Chooses which of the clocks that may sing goes next. A scheduler only picks a slot in the ring's
-// list of singers, so it can't move a clock that the rule doesn't allow.
+// Chooses which of the clocks that may sing goes next. A scheduler moves a clock by its slot in the
+// ring's list of singers, so it can't move one that the rule doesn't allow.
 must only panic explicitly
 
 import random
@@ -44,27 +44,24 @@ pub fn Scheduler.switch_policy(edit self, ring: Ring) {
   @begin(ring)
 }
 
-// Returns a slot in the ring's list of singers. The list starts in ring order, so `unfair` moves a
-// token before the one behind it, as `rounds` does. That keeps tokens apart, and the din long.
-pub inline fn Scheduler.pick(edit self, ring: Ring) -> Size {
+// Picks a bird, lets it sing and returns its clock. The list of singers starts in ring order, so
+// `unfair` moves a token before the one behind it, as `rounds` does. That keeps tokens apart, and
+// the din long.
+pub inline fn Scheduler.move_next(edit self, edit ring: Ring) -> Size {
   proved require @is_ready(ring.counters, @rota.last)
-  claim result < ring.singers.size
-  claim @policy == old @policy and identical(@rota, old @rota)
-  claim if @policy is :rounds { is_next(ring.counters, @rota.last, ring.singers[result]) }
+  claim @policy == old @policy and @is_ready(ring.counters, result)
+  claim ring.shape == old ring.shape and ring.singers.size <= old ring.singers.size
+  claim any clock in old ring.singers { clock == result }
+  claim tokens.is_move(old ring.counters, ring.counters, result, ring.shape.values)
+  claim if @policy is :rounds { is_next(old ring.counters, old @rota.last, result) }
 
   match @policy {
-    :random => @rng.below(ring.singers.size)
-    :rounds => ring.slot_of(@rota.first())
-    :unfair => ring.singers.size - 1
+    :random => ring.sing(@rng.below(ring.singers.size))
+    :rounds => {
+      clock = ring.sing(ring.slot_of(@rota.first()))
+      @rota.advance(ring, clock)
+      clock
+    }
+    :unfair => ring.sing(ring.singers.size - 1)
   }
-}
-
-// Takes the ring as it is after the bird that `rounds` picked has sung.
-pub inline fn Scheduler.advance(edit self, ring: Ring, singer: Size) {
-  proved require is_next(@rota.counters, @rota.last, singer)
-  proved require tokens.is_ring(@rota.counters, ring.shape.values)
-  proved require tokens.is_move(@rota.counters, ring.counters, singer, ring.shape.values)
-  claim @policy == old @policy and @is_ready(ring.counters, singer)
-
-  @rota.advance(ring, singer)
 }

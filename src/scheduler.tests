@@ -8,22 +8,19 @@ fn ring_of(counters: List<u32>) -> Ring {
 fn singers(policy: Policy, start: List<u32>, moves: Size) -> List<Size> {
   var ring = ring_of(start), clocks = List<Size>()
   var scheduler = Scheduler.new(policy, random.new(1), ring)
-  for _ in 0..moves {
-    slot = scheduler.pick(ring)
-    clock = ring.singers[slot]
-    clocks.push(clock + 1)
-    ring.sing(slot)
-    if policy is :rounds { scheduler.advance(ring, clock) }
-  }
-
+  for _ in 0..moves { clocks.push(scheduler.move_next(edit ring) + 1) }
   clocks
 }
 
 test "random picks each singer about as often" {
   ring = ring_of([0, 2, 0])
-  var scheduler = Scheduler.new(:random, random.new(1), ring), slots = List<Size>()
-  for _ in 0..3000 { slots.push(scheduler.pick(ring)) }
-  for slot in 0..3 { expect 900 < slots.count(picked => picked == slot) < 1100 }
+  var scheduler = Scheduler.new(:random, random.new(1), ring), clocks = List<Size>()
+  for _ in 0..3000 {
+    var moved = copy ring
+    clocks.push(scheduler.move_next(edit moved))
+  }
+
+  for clock in 0..3 { expect 900 < clocks.count(picked => picked == clock) < 1100 }
 }
 
 test "rounds goes down the ring, even as the din thins" {

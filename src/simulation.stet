@@ -209,28 +209,18 @@ pub inline fn Simulation.step(edit self) -> ignorable Size {
   claim terminates
   claim never allocates
 
-  if @is_following_order() {
-    @sing(@ring.slot_of(@order[@moves]), is_from_rota: false)
-  } else if @scheduler.policy is :rounds {
-    @sing(@scheduler.pick(@ring), is_from_rota: true)
-  } else {
-    @sing(@scheduler.pick(@ring), is_from_rota: false)
-  }
+  @move(if @is_following_order() { @order[@moves] } else { none })
 }
 
-// Returns the clock that sang. Each caller's `is_from_rota` is a constant, so that a move under
-// another scheduler doesn't pay for the rota.
-inline fn Simulation.sing(edit self, slot: Size, is_from_rota: Bool) -> ignorable Size {
-  require slot < @ring.singers.size
-  proved require if @is_following_order() { @ring.singers[slot] == @order[@moves] }
-  proved require is_from_rota == (@scheduler.policy is :rounds and not @is_following_order())
-  proved require if is_from_rota {
-    turns.is_next(@ring.counters, @scheduler.rota.last, @ring.singers[slot])
+// Moves the clock that the order names, or else the scheduler's pick. Returns the clock that sang.
+inline fn Simulation.move(edit self, named: u32?) -> ignorable Size {
+  proved require named == @order.get(@moves)
+
+  clock = match named {
+    some(singer) => @ring.sing(@ring.slot_of(singer))
+    none => @scheduler.move_next(edit @ring)
   }
 
-  clock = @ring.singers[slot]
-  @ring.sing(slot)
-  if is_from_rota { @scheduler.advance(@ring, clock) }
   proof recovery.stays_on_time(
     old @ring.counters,
     @ring.counters,
@@ -241,7 +231,7 @@ inline fn Simulation.sing(edit self, slot: Size, is_from_rota: Bool) -> ignorabl
   proof recovery.moves_left_is_bounded(@ring.counters, @ring.shape.values)
   @moves += 1
   @history = proof_only(@history + [@ring.counters])
-  @sang = proof_only(@sang + [clock])
+  @sang = proof_only(@sang + [u32(clock)])
   clock
 }
 
@@ -262,19 +252,22 @@ pub fn Simulation.thin_to(edit self, singers: Size) {
     @step()
   }
 
-  // Asking about the order at each of these moves would make them a tenth slower, and so would
-  // asking whether there's a rota to keep.
-  if @scheduler.policy is :rounds {
-    while @ring.singers.size > singers {
-      decreases most_moves(@ring.shape.clocks) - @moves
+  // The loop above could make every move, but each would ask about the order and the policy, and
+  // either question costs up to a tenth more. These arms are the same on purpose: each gets its own
+  // copy of the loop, from which the compiler drops the other policies.
+  match @scheduler.policy {
+    :random => @thin_by_scheduler(singers)
+    :rounds => @thin_by_scheduler(singers)
+    :unfair => @thin_by_scheduler(singers)
+  }
+}
 
-      @sing(@scheduler.pick(@ring), is_from_rota: true)
-    }
-  } else {
-    while @ring.singers.size > singers {
-      decreases most_moves(@ring.shape.clocks) - @moves
+inline fn Simulation.thin_by_scheduler(edit self, singers: Size) {
+  proved require singers >= 1, @ring.singers.size <= singers or not @is_following_order()
 
-      @sing(@scheduler.pick(@ring), is_from_rota: false)
-    }
+  while @ring.singers.size > singers {
+    decreases most_moves(@ring.shape.clocks) - @moves
+
+    @move(none)
   }
 }
