@@ -14,18 +14,18 @@ pub type Rota {
   birds: List<u32>,
   front: Size,
 
-  // The ring that these birds are waiting in, and the clock that they go on from.
+  // The ring that these birds are waiting in, and the clock that just sang, if any has.
   pub readonly counters: ProofOnly<List<u32>>,
-  pub readonly last: ProofOnly<Size>,
+  pub readonly last: ProofOnly<Size?>,
 }
   claim @counters.is_empty() or (@front < @birds.size and din(@counters) <= @birds.size)
   claim @counters.is_empty() or is_lined_up(@birds, @front, @counters, @last)
 
 // The line has just the clocks that may sing, in order of how far they are below `last`.
-spec fn is_lined_up(birds: [u32], front: Int, counters: [u32], last: Int) -> Bool {
+spec fn is_lined_up(birds: [u32], front: Int, counters: [u32], last: Int?) -> Bool {
   opaque
   size = din(counters)
-  0 <= last < counters.size
+  (last is not some(singer) or 0 <= singer < counters.size)
     and 1 <= size <= birds.size
     and 0 <= front < birds.size
     and (every at in 0..birds.size {
@@ -41,11 +41,15 @@ spec fn is_lined_up(birds: [u32], front: Int, counters: [u32], last: Int) -> Boo
     and every ahead in 0..birds.size {
       every behind in 0..birds.size {
         if place_of(ahead, front, birds.size) < place_of(behind, front, birds.size) < size {
-          steps_down(last, birds[ahead], counters.size)
-            < steps_down(last, birds[behind], counters.size)
+          steps_to(last, birds[ahead], counters.size) < steps_to(last, birds[behind], counters.size)
         }
       }
     }
+}
+
+// How far `rounds` has to go to reach this clock. Until one has sung, it starts above the top.
+spec fn steps_to(last: Int?, clock: Int, clocks: Int) -> Int {
+  if last is some(singer) { steps_down(singer, clock, clocks) } else { clocks - clock }
 }
 
 // How many birds are ahead of the one at this index.
@@ -54,16 +58,16 @@ spec fn place_of(at: Int, front: Int, room: Int) -> Int {
 }
 
 pub fn Rota.empty() -> Rota {
-  Rota { birds: [], front: 0, counters: proof_only([]), last: proof_only(0) }
+  Rota { birds: [], front: 0, counters: proof_only([]), last: proof_only(none) }
 }
 
 // Lines up the birds that may sing, starting with those below `last`.
-pub fn Rota.new(ring: Ring, last: Size) -> Rota {
-  proved require last < ring.shape.clocks
+pub fn Rota.new(ring: Ring, last: Size?) -> Rota {
+  proved require if last is some(singer) { singer < ring.shape.clocks }
   claim result.counters == ring.counters and result.last == last
 
   birds = ring.singers.sorted()
-  lower = birds.partition_point(clock => clock < last)
+  lower = if last is some(singer) { birds.partition_point(clock => clock < singer) } else { 0 }
   front = (if lower > 0 { lower } else { birds.size }) - 1
   Rota { birds, front, counters: proof_only(ring.counters), last: proof_only(last) }
 }
@@ -113,7 +117,7 @@ proof fn stays_lined_up(
   birds: [u32],
   front: Int,
   before: [u32],
-  last: Int,
+  last: Int?,
   new_birds: [u32],
   new_front: Int,
   after: [u32],
@@ -147,7 +151,10 @@ proof fn stays_lined_up(
   spec size = din(before)
   spec old_back = if size - 1 <= front { front - size + 1 } else { front - size + 1 + room }
   prove 0 <= old_back < room and place_of(old_back, front, room) == size - 1
-  prove if is_entitled(before, next) { last == next and birds[old_back] == next }
+  prove if is_entitled(before, next) {
+    steps_to(last, next, clocks) == clocks and birds[old_back] == next
+  }
+
   prove 0 <= back < room and place_of(back, new_front, room) == din(after) - 1
 
   // The others keep their order, and each moves up a place.
@@ -168,7 +175,7 @@ proof fn stays_lined_up(
         and birds[at] != next
         and is_entitled(after, birds[at])
         and steps_down(singer, birds[at], clocks)
-          == steps_down(last, birds[at], clocks) - steps_down(last, singer, clocks)
+          == steps_to(last, birds[at], clocks) - steps_to(last, singer, clocks)
     }
   }
 

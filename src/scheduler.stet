@@ -16,29 +16,29 @@ pub type Policy =
 // Only `rounds` has birds in its rota, so the others don't pay for it.
 pub type Scheduler { pub readonly policy: Policy, rng: random.Rng, pub readonly rota: Rota }
 
-// It can pick from a ring with these counters, in which `last` has just sung.
-pub spec fn Scheduler.is_ready(self, counters: [u32], last: Int) -> Bool {
+// It can pick from a ring with these counters, in which `last` has just sung, or else none has.
+pub spec fn Scheduler.is_ready(self, counters: [u32], last: Int?) -> Bool {
   @policy is not :rounds or (@rota.counters == counters and @rota.last == last)
 }
 
 pub fn Scheduler.new(policy: Policy, rng: random.Rng, ring: Ring) -> Scheduler {
-  claim result.policy == policy and result.is_ready(ring.counters, 0)
+  claim result.policy == policy and result.is_ready(ring.counters, none)
 
   var scheduler = Scheduler { policy, rng, rota: Rota.empty() }
   scheduler.begin(ring)
   scheduler
 }
 
-// Gets ready to pick from this ring. No clock is below 0, so by default `rounds` begins at the top.
-pub fn Scheduler.begin(edit self, ring: Ring, last: Size = 0) {
-  proved require last < ring.shape.clocks
+// Gets ready to pick from this ring, going on from `last` if a clock has just sung.
+pub fn Scheduler.begin(edit self, ring: Ring, last: Size? = none) {
+  proved require if last is some(singer) { singer < ring.shape.clocks }
   claim @policy == old @policy and @is_ready(ring.counters, last)
 
   @rota = if @policy is :rounds { Rota.new(ring, last) } else { Rota.empty() }
 }
 
 pub fn Scheduler.switch_policy(edit self, ring: Ring) {
-  claim @is_ready(ring.counters, 0)
+  claim @is_ready(ring.counters, none)
 
   @policy = Policy.all[(Int(@policy) + 1) % Policy.all.size]
   @begin(ring)

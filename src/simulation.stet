@@ -76,7 +76,7 @@ spec fn is_ready_to_pick(
   opaque
   states.size == sang.size + 1
     and if sang.size < order.size {
-      scheduler.is_ready(after_order(states[0], order, values), order[order.size - 1])
+      scheduler.is_ready(after_order(states[0], order, values), Int(order[order.size - 1]))
     } else {
       scheduler.is_ready(states[sang.size], last_before(sang, switched_at, sang.size))
     }
@@ -181,7 +181,7 @@ pub fn Simulation.follow(edit self, order: [u32]) -> ForbiddenMove? {
   @order = copy order[..allowed]
 
   // Beginning takes a pass over the ring, so it can't wait for the move that ends the order.
-  @scheduler.begin(ending, @order.last() else 0)
+  @scheduler.begin(ending, @order.last().map(clock => Int(clock)))
   order.get(allowed).map(clock => ForbiddenMove { move: allowed + 1, clock: clock + 1 })
 }
 
@@ -267,6 +267,8 @@ inline fn Simulation.thin_by_scheduler(edit self, singers: Size) {
 
   while @ring.singers.size > singers {
     decreases most_moves(@ring.shape.clocks) - @moves
+    invariant (old @history).is_prefix_of(@history) and @order == old @order
+    invariant every at in old @moves..@moves { tokens.din(@history[at]) > singers }
 
     @move(none)
   }

@@ -2,14 +2,21 @@
 // calls none of the code that it judges.
 import ./tokens { is_entitled, is_move }
 
-// This is the highest clock that may sing below `last`. If there's none, it's the highest of all.
-pub spec fn is_next(counters: [u32], last: Int, clock: Int) -> Bool {
+// This is the highest clock that may sing below `last`. If there's none, or no clock has sung yet,
+// it's the highest of all.
+pub spec fn is_next(counters: [u32], last: Int?, clock: Int) -> Bool {
   is_entitled(counters, clock) and every other in 0..counters.size {
     if is_entitled(counters, other) {
-      if clock < last { other <= clock or other >= last } else { last <= other <= clock }
+      if is_below(clock, last) {
+        other <= clock or not is_below(other, last)
+      } else {
+        other <= clock and not is_below(other, last)
+      }
     }
   }
 }
+
+spec fn is_below(clock: Int, last: Int?) -> Bool { last is some(singer) and clock < singer }
 
 // Each of these clocks made the move from one state to the next.
 pub spec fn are_singers(states: [List<u32>], sang: [u32], values: Int) -> Bool {
@@ -18,10 +25,10 @@ pub spec fn are_singers(states: [List<u32>], sang: [u32], values: Int) -> Bool {
     and every move in 0..sang.size { is_move(states[move], states[move + 1], sang[move], values) }
 }
 
-// Returns the clock that sang just before this move. At move `since`, which follows a start, a
-// scramble or tab, it's 0, because no clock is below that.
-pub spec fn last_before(sang: [u32], since: Int, move: Int) -> Int {
-  if since < move and 1 <= move <= sang.size { sang[move - 1] } else { 0 }
+// Returns the clock that sang just before this move. There's none at move `since`, which follows a
+// start, a scramble or tab.
+pub spec fn last_before(sang: [u32], since: Int, move: Int) -> Int? {
+  if since < move and 1 <= move <= sang.size { Int(sang[move - 1]) } else { none }
 }
 
 // From move `first` on, the rule chose each clock that sang.
