@@ -35,15 +35,14 @@ pub type Simulation {
   pub readonly sang: ProofOnly<List<u32>> = proof_only([]),
   pub readonly switched_at: ProofOnly<Int> = proof_only(0),
 }
-  // `moves` counts the moves that really led here.
+  // `moves` counts the moves that really led here, and `sang` has the clocks that made them.
   claim @moves >= 0 and @history.size == @moves + 1 and @history[@moves] == @ring.counters
-  claim tokens.is_run(@history, @ring.shape.values)
+  claim tokens.is_run(@history, @sang, @ring.shape.values)
 
   // The rule allows the whole order, and the first moves were the order's.
   claim keeps_to(@history, @order, @ring.shape.values)
 
-  // `sang` has the clocks that really moved.
-  claim turns.are_singers(@history, @sang, @ring.shape.values)
+  // A switch of scheduler drops the order.
   claim 0 <= @switched_at <= @moves and (@switched_at == 0 or @order.is_empty())
 
   // `rounds` has kept to its rule since it took over from a scramble, a switch or an order.

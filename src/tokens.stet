@@ -41,13 +41,11 @@ pub spec fn din_below(counters: [u32], end: Int) -> Int {
   }
 }
 
-// Each of these states comes from the one before by a single move.
-pub spec fn is_run(states: [List<u32>], values: Int) -> Bool {
-  every at in 1..states.size { follows(states[at - 1], states[at], values) }
-}
-
-pub spec fn follows(before: [u32], after: [u32], values: Int) -> Bool {
-  any clock in 0..before.size { is_move(before, after, clock, values) }
+// Each of these clocks made the move from one state to the next.
+pub spec fn is_run(states: [List<u32>], sang: [u32], values: Int) -> Bool {
+  opaque
+  states.size == sang.size + 1
+    and every move in 0..sang.size { is_move(states[move], states[move + 1], sang[move], values) }
 }
 
 // Several birds may sing in each of these states.

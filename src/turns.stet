@@ -1,6 +1,6 @@
 // The rule of `rounds` in the words of README.md, and why it's fair. This is only for proofs, and
 // calls none of the code that it judges.
-import ./tokens { is_entitled, is_move }
+import ./tokens { is_entitled, is_run }
 
 // This is the highest clock that may sing below `last`. If there's none, or no clock has sung yet,
 // it's the highest of all.
@@ -17,13 +17,6 @@ pub spec fn is_next(counters: [u32], last: Int?, clock: Int) -> Bool {
 }
 
 spec fn is_below(clock: Int, last: Int?) -> Bool { last is some(singer) and clock < singer }
-
-// Each of these clocks made the move from one state to the next.
-pub spec fn are_singers(states: [List<u32>], sang: [u32], values: Int) -> Bool {
-  opaque
-  states.size == sang.size + 1
-    and every move in 0..sang.size { is_move(states[move], states[move + 1], sang[move], values) }
-}
 
 // Returns the clock that sang just before this move. There's none at move `since`, which follows a
 // start, a scramble or tab.
@@ -65,7 +58,7 @@ pub proof fn picks_close_in(
 ) {
   require goes_round(states, sang, since, first), first <= earlier < later
   require waits(states, sang, waiting, earlier + 1, later + 1)
-  require are_singers(states, sang, values)
+  require is_run(states, sang, values)
   decreases later
 
   spec clocks = states[earlier].size
