@@ -2,10 +2,8 @@
 // This module knows nothing about the screen.
 must only panic explicitly
 
-import ./recovery
 import ./rule
 import ./simulation { Simulation, Turn }
-import ./tokens
 
 pub const tick = 40ms
 
@@ -34,9 +32,6 @@ pub type App {
   pub readonly is_paused: Bool,
   pub readonly chosen: Size = 0,
 
-  // How many moves the ring took to recover from the last scramble, once it has.
-  pub readonly recovered_after: Int? = none,
-
   // How many birds could sing, at each sample.
   pub readonly din: List<Size> = [],
 
@@ -45,13 +40,6 @@ pub type App {
   time: Duration = 0s,   // of the last tick, or of the end of a pause
 }
   claim @chosen < @run.ring.shape.clocks
-
-  // Recovery is reported as soon as one bird may sing and no sooner, with the move that did it.
-  claim match @recovered_after {
-    some(moves) => tokens.settled_after(@run.history, moves)
-    none => tokens.is_unsettled(@run.history)
-  }
-  claim if @recovered_after is some(moves) { moves <= recovery.most_moves(@run.ring.shape.clocks) }
 
   // Unless the user scrambles it, the ring changes only by its own moves.
   claim every method except [scramble, scramble_chosen, turn_chosen] {
@@ -64,7 +52,7 @@ pub fn App.new(take run: Simulation, is_paused: Bool = false) -> App {
 
   clocks = run.ring.shape.clocks
   pace = if clocks <= small_ring { 1 } else { min(clocks / seconds_per_lap, max_pace) }
-  var app = App { recovered_after: recovery_at_scramble(run), run, pace, is_paused }
+  var app = App { run, pace, is_paused }
   app.start_recovery()
   app
 }
@@ -79,7 +67,7 @@ pub fn App.advance(edit self, now: Duration) {
     share = 1.0 / F64(@crowd())
     if @songs_due < share { break }
     @songs_due -= share
-    @move()
+    @run.step()
   }
 
   // What didn't fit in this tick is dropped, or it would keep the ring racing after a slowdown.
@@ -99,7 +87,7 @@ fn App.crowd(self) -> Size {
 // Pauses, and moves one clock.
 pub fn App.step(edit self) {
   @is_paused = true
-  @move()
+  @run.step()
   @sample_din()
 }
 
@@ -121,40 +109,24 @@ pub fn App.choose_previous(edit self) {
 
 pub fn App.scramble(edit self) {
   @run.scramble()
-  @recovered_after = recovery_at_scramble(@run)
   @start_recovery()
 }
 
 pub fn App.scramble_chosen(edit self) {
   prove @chosen < @run.ring.shape.clocks
   @run.scramble_one(@chosen)
-  @recovered_after = recovery_at_scramble(@run)
   @start_recovery()
 }
 
 pub fn App.turn_chosen(edit self, amount: Turn) {
   @run.turn_counter(@chosen, amount)
-  @recovered_after = recovery_at_scramble(@run)
   @start_recovery()
-}
-
-// A scramble may happen to leave one bird.
-fn recovery_at_scramble(run: Simulation) -> Int? {
-  if run.ring.is_settled() { 0 } else { none }
 }
 
 fn App.start_recovery(edit self) {
   @singers_at_scramble = @run.ring.singers.size
   @songs_due = 0.0
   @sample_din()
-}
-
-inline fn App.move(edit self) {
-  claim terminates
-  claim never allocates
-
-  @run.step()
-  if @recovered_after is none and @run.ring.is_settled() { @recovered_after = @run.moves }
 }
 
 fn App.sample_din(edit self) {

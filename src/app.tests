@@ -12,9 +12,9 @@ fn App.wait(edit self, time: Duration) {
 test "a thousand clocks are seen to thin out, and settle within seconds" {
   var app = start(1000, each(Policy.all))
   app.wait(3s)
-  expect app.recovered_after is none
+  expect app.run.recovered_after() is none
   app.wait(3s)
-  expect app.recovered_after is not none
+  expect app.run.recovered_after() is not none
   expect app.din.reversed().is_sorted() and app.din[0] > 990 and app.din.last() == 1
 }
 
@@ -22,7 +22,7 @@ test "the count of moves stops at the move that settled the ring" {
   var app = start(100), twin = start(100).run
   app.wait(20s)
   twin.thin_to(1)
-  expect app.recovered_after == twin.moves and app.run.moves > twin.moves
+  expect app.run.recovered_after() == twin.moves and app.run.moves > twin.moves
 }
 
 test "a lone bird sings at the pace" {
@@ -101,7 +101,8 @@ test "recovery is reported just when one bird may sing" (clocks: FewClocks, acti
       :switch => app.switch_scheduler()
     }
 
-    expect (app.recovered_after is not none) == (model.singers(app.run.ring.counters).size == 1)
+    expect (app.run.recovered_after() is not none)
+      == (model.singers(app.run.ring.counters).size == 1)
   }
 }
 
@@ -112,7 +113,7 @@ test "a given order isn't hurried, though the unfair scheduler will take over" {
     expect run.follow(model.allowed_order(run.ring.counters, 31, List.filled(500, u8(0)))) is none
     var app = App.new(run)
     app.wait(3s)
-    expect app.recovered_after is not none and app.run.is_following_order()
+    expect app.run.recovered_after() is not none and app.run.is_following_order()
     counts.push(app.run.moves)
   }
 

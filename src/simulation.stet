@@ -21,6 +21,7 @@ pub type Simulation {
   pub readonly ring: Ring,
   pub readonly scheduler: Scheduler,
   pub readonly moves: Int = 0,  // since the last scramble
+  noisy_moves: Int = 0,         // how many of those were made while several birds could sing
 
   // The clock that sings at each of the first moves, before the scheduler takes over.
   pub readonly order: List<u32> = [],
@@ -39,6 +40,9 @@ pub type Simulation {
   claim @moves >= 0 and @history.size == @moves + 1 and @history[@moves] == @ring.counters
   claim tokens.is_run(@history, @sang, @ring.shape.values)
 
+  // `noisy_moves` stops at the move that left one bird.
+  claim tokens.is_noisy_for(@history, @noisy_moves)
+
   // The rule allows the whole order, and the first moves were the order's.
   claim keeps_to(@history, @order, @ring.shape.values)
 
@@ -53,6 +57,7 @@ pub type Simulation {
 
   // Whatever the start, the order and the scheduler, the din is over within `most_moves`.
   claim if @moves >= most_moves(@ring.shape.clocks) { @ring.singers.size == 1 }
+  claim @noisy_moves <= most_moves(@ring.shape.clocks)
   claim is_on_time(@ring.counters, @ring.shape.values, @moves)
 
   // Not even a scramble changes the number of clocks or of values.
@@ -151,6 +156,7 @@ fn Simulation.start_from(edit self, take ring: Ring) {
 
   @ring = ring
   @moves = 0
+  @noisy_moves = 0
   @order.clear()
   @scheduler.begin(@ring)
   @history = proof_only([@ring.counters])
@@ -186,6 +192,19 @@ pub fn Simulation.follow(edit self, order: [u32]) -> ForbiddenMove? {
 
 pub fn Simulation.is_following_order(self) -> Bool { @moves < @order.size }
 
+// Returns how many moves the ring took to recover from the last scramble, once it has.
+pub fn Simulation.recovered_after(self) -> Int? {
+  // Recovery is reported as soon as one bird may sing and no sooner, with the move that did it.
+  claim match result {
+    some(moves) => tokens.settled_after(@history, moves)
+    none => tokens.is_unsettled(@history)
+  }
+
+  claim if result is some(moves) { moves <= most_moves(@ring.shape.clocks) }
+
+  if @ring.is_settled() { @noisy_moves } else { none }
+}
+
 // The new scheduler takes over at once, so this drops the rest of the order.
 pub fn Simulation.switch_scheduler(edit self) {
   claim @switched_at == @moves
@@ -215,6 +234,8 @@ pub inline fn Simulation.step(edit self) -> ignorable Size {
 inline fn Simulation.move(edit self, named: u32?) -> ignorable Size {
   proved require named == @order.get(@moves)
 
+  @moves += 1
+  if not @ring.is_settled() { @noisy_moves = @moves }
   clock = match named {
     some(singer) => @ring.sing(@ring.slot_of(singer))
     none => @scheduler.move_next(edit @ring)
@@ -225,10 +246,9 @@ inline fn Simulation.move(edit self, named: u32?) -> ignorable Size {
     @ring.counters,
     clock,
     @ring.shape.values,
-    @moves,
+    old @moves,
   )
   proof recovery.moves_left_is_bounded(@ring.counters, @ring.shape.values)
-  @moves += 1
   @history = proof_only(@history + [@ring.counters])
   @sang = proof_only(@sang + [u32(clock)])
   clock

@@ -22,15 +22,25 @@ test "every scramble settles, and then takes turns" (clocks: FewClocks, policy: 
   var simulation = start(clocks, policy, seed)
   for _ in 0..3 {
     simulation.thin_to(1)
+    recovery_moves = simulation.moves
     holder = Int(simulation.ring.singers[0])
     for turn in 0..2 * clocks {
       expect model.singers(simulation.ring.counters) == [u32((holder + turn) % clocks)]
       simulation.step()
     }
 
+    expect simulation.recovered_after() == recovery_moves
     simulation.scramble()
     expect simulation.moves == 0
   }
+}
+
+test "a scramble that leaves one bird needs no moves to recover" {
+  var simulation = start(4, :random, 1)
+  simulation.thin_to(1)
+  expect simulation.recovered_after() != 0
+  simulation.set_counters([4, 4, 2, 2])
+  expect simulation.recovered_after() == 0
 }
 
 test "a seed gives the same scrambles under every policy" {

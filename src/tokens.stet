@@ -60,6 +60,12 @@ pub spec fn settled_after(states: [List<u32>], moves: Int) -> Bool {
   }
 }
 
+// Just this many of the moves between these states were made while several birds could sing.
+pub spec fn is_noisy_for(states: [List<u32>], moves: Int) -> Bool {
+  opaque
+  settled_after(states, moves) or (is_unsettled(states) and moves == states.size - 1)
+}
+
 pub proof fn never_silent(counters: [u32]) {
   require counters.size >= 1
   claim din(counters) >= 1

@@ -117,7 +117,7 @@ fn status(state: App) -> Text {
   claim before noisy_text(_, moves) { moves <= longest_recovery(state.run.ring.shape) }
 
   ring = state.run.ring
-  if state.recovered_after is some(moves) {
+  if state.run.recovered_after() is some(moves) {
     settled_text(moves, ring.singers[0])
   } else {
     noisy_text(ring.singers.size, state.run.moves)
