@@ -20,8 +20,8 @@ pub data ForbiddenMove { move: Int, clock: Int }
 pub type Simulation {
   pub readonly ring: Ring,
   pub readonly scheduler: Scheduler,
-  pub readonly moves: Int = 0,  // since the last scramble
-  noisy_moves: Int = 0,         // how many of those were made while several birds could sing
+  pub readonly moves: Int = 0,        // since the last scramble
+  pub readonly noisy_moves: Int = 0,  // those that were made while several birds could sing
 
   // The clock that sings at each of the first moves, before the scheduler takes over.
   pub readonly order: List<u32> = [],
@@ -234,8 +234,7 @@ pub inline fn Simulation.step(edit self) -> ignorable Size {
 inline fn Simulation.move(edit self, named: u32?) -> ignorable Size {
   proved require named == @order.get(@moves)
 
-  @moves += 1
-  if not @ring.is_settled() { @noisy_moves = @moves }
+  was_noisy = not @ring.is_settled()
   clock = match named {
     some(singer) => @ring.sing(@ring.slot_of(singer))
     none => @scheduler.move_next(edit @ring)
@@ -246,9 +245,11 @@ inline fn Simulation.move(edit self, named: u32?) -> ignorable Size {
     @ring.counters,
     clock,
     @ring.shape.values,
-    old @moves,
+    @moves,
   )
   proof recovery.moves_left_is_bounded(@ring.counters, @ring.shape.values)
+  @moves += 1
+  if was_noisy { @noisy_moves = @moves }
   @history = proof_only(@history + [@ring.counters])
   @sang = proof_only(@sang + [u32(clock)])
   clock

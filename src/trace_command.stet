@@ -8,8 +8,9 @@ pub fn run_trace(size: RingSize<TraceClocks>, length: TraceLength, options: RunO
   // It goes on until the ring has settled and `--moves`, or else the order, is used up. It says
   // when the ring settled.
   claim if succeeds and result == 0 {
-    any tracing.print_run(run, _, _) returned _ {
+    any tracing.print_last_line(run, _) returned _ {
       options.is_obeyed_by(run)
+        and tracing.row.calls.size == (length.moves else run.moves) + 1
         and last Console.print(line) returned _
         and any moves in 0..=run.moves {
           tokens.settled_after(run.history, moves)
@@ -40,6 +41,7 @@ pub fn run_trace(size: RingSize<TraceClocks>, length: TraceLength, options: RunO
     return opening.report_forbidden(move)
   }
 
-  tracing.print_run(edit run, length.moves, line => Console.print(line))
+  tracing.print_rows(edit run, length.moves, line => Console.print(line))
+  tracing.print_last_line(edit run, line => Console.print(line))
   0
 }

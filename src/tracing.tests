@@ -26,7 +26,8 @@ test "a trace reads back as a run of the model" (
   var twin = copy run
   twin.thin_to(1)
 
-  print_run(edit run, last_move, line => lines.push(line))
+  print_rows(edit run, last_move, line => lines.push(line))
+  print_last_line(edit run, line => lines.push(line))
   rows = lines[1..lines.size - 2]
   expect rows.size == 1 + (last_move else max(twin.moves, order.size))
   expect lines.last() == "One bird has the bellows after {twin.moves.with_noun("move")}."
