@@ -26,6 +26,8 @@ const longest_tick = 1s
 const sample_period = 160ms
 const max_samples = 1000  // more than a terminal has columns
 
+pub type Scramble = every_clock | chosen_clock | by_hand(Turn)
+
 pub type App {
   pub readonly run: Simulation,
   pub readonly pace: Pace,
@@ -42,9 +44,7 @@ pub type App {
   claim @chosen < @run.ring.shape.clocks
 
   // Unless the user scrambles it, the ring changes only by its own moves.
-  claim every method except [scramble, scramble_chosen, turn_chosen] {
-    (old @run.history).is_prefix_of(@run.history)
-  }
+  claim every method except [scramble] { (old @run.history).is_prefix_of(@run.history) }
 
 pub fn App.new(take run: Simulation, is_paused: Bool = false) -> App {
   proved require run.moves == 0
@@ -107,22 +107,17 @@ pub fn App.choose_previous(edit self) {
   @chosen = rule.previous_clock(@chosen, @run.ring.shape.clocks)
 }
 
-pub fn App.scramble(edit self) {
-  @run.scramble()
+pub fn App.scramble(edit self, how: Scramble) {
+  match how {
+    :every_clock => @run.scramble()
+    :chosen_clock => @run.scramble_one(@chosen)
+    :by_hand(amount) => @run.turn_counter(@chosen, amount)
+  }
+
   @start_recovery()
 }
 
-pub fn App.scramble_chosen(edit self) {
-  prove @chosen < @run.ring.shape.clocks
-  @run.scramble_one(@chosen)
-  @start_recovery()
-}
-
-pub fn App.turn_chosen(edit self, amount: Turn) {
-  @run.turn_counter(@chosen, amount)
-  @start_recovery()
-}
-
+// Paces and charts the run from its new counters.
 fn App.start_recovery(edit self) {
   @singers_at_scramble = @run.ring.singers.size
   @songs_due = 0.0

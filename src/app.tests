@@ -93,9 +93,9 @@ test "recovery is reported just when one bird may sing" (clocks: FewClocks, acti
         app.step()
         app.toggle_pause(app.time)
       }
-      :scramble => app.scramble()
-      :scramble_chosen => app.scramble_chosen()
-      :turn(amount) => app.turn_chosen(amount)
+      :scramble => app.scramble(:every_clock)
+      :scramble_chosen => app.scramble(:chosen_clock)
+      :turn(amount) => app.scramble(:by_hand(amount))
       :next => app.choose_next()
       :previous => app.choose_previous()
       :switch => app.switch_scheduler()
@@ -139,9 +139,9 @@ fn App.next_singer(edit self) -> u32 {
 fn App.interrupt(edit self, interruption: Interruption) {
   @choose_next()
   match interruption {
-    :scramble => @scramble()
-    :scramble_chosen => @scramble_chosen()
-    :turn => @turn_chosen(1)
+    :scramble => @scramble(:every_clock)
+    :scramble_chosen => @scramble(:chosen_clock)
+    :turn => @scramble(:by_hand(1))
 
     // The other schedulers each make a move on the way back to this one.
     :tab_round => for _ in Policy.all {

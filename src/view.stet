@@ -143,12 +143,12 @@ fn pacing_text(policy: Policy?, pace: Int, is_paused: Bool) -> Text {
 fn handle_events(edit state: App) {
   if not state.is_paused and ui.every("tick", app.tick) { state.advance(ui.elapsed()) }
 
-  if ui.is_pressed(:char('s')) { state.scramble() }
-  if ui.is_pressed(:char('x')) { state.scramble_chosen() }
+  if ui.is_pressed(:char('s')) { state.scramble(:every_clock) }
+  if ui.is_pressed(:char('x')) { state.scramble(:chosen_clock) }
   if ui.is_pressed(:right) { state.choose_next() }
   if ui.is_pressed(:left) { state.choose_previous() }
-  if ui.is_pressed(:up) { state.turn_chosen(1) }
-  if ui.is_pressed(:down) { state.turn_chosen(-1) }
+  if ui.is_pressed(:up) { state.scramble(:by_hand(1)) }
+  if ui.is_pressed(:down) { state.scramble(:by_hand(-1)) }
 
   if ui.is_pressed(:char(' ')) { state.toggle_pause(ui.elapsed()) }
   if ui.is_pressed(:char('n')) { state.step() }
