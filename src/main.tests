@@ -1,13 +1,12 @@
 // These tests run the real main on a simulated machine.
-import extra/tui
-import server/scenarios { CommandResult, HostProcess, becomes_true, run_command, start_command }
+import server/scenarios { CommandResult, run_command }
 import ./number_list { NumberList }
 import ./rule { Shape }
 import ./scheduler { Policy }
 
-fn with_tool(scene: fn()) { scenarios.run(main, autostart: false, scene) }
+pub fn with_tool(scene: fn()) { scenarios.run(main, autostart: false, scene) }
 
-fn refusal(message: Str) -> CommandResult {
+pub fn refusal(message: Str) -> CommandResult {
   CommandResult { exit_code: 2, stderr: "cuckoo: {message} (see --help)\n" }
 }
 
@@ -90,119 +89,6 @@ test "a million clocks are accepted, and so are four billion values" with scenar
   })
 }
 
-test "check reports on every state" with scenarios {
-  expected = """
-    4 clocks with 5 values: tried every move from all 625 states.
-      Some clock can always move.
-      No move lets more birds sing.
-      Every schedule reaches one bird within 13 moves.
-      The slowest start is [0, 2, 1, 0].
-      In all 65 states with one bird, the bellows passes to the next clock.
-      Replay the slowest: cuckoo trace -k 5 --start 0,2,1,0 --order 1,4,3,2,1,4,3,2,1,4,3,2,3
-
-    """
-  with_tool(() => {
-    expect run_command("check -n 4") == CommandResult { stdout: expected }
-  })
-}
-
-test "check refuses too few values and too many states" with scenarios {
-  with_tool(() => {
-    expect run_command("check -n 5 -k 5") == refusal("--values must be more than --clocks")
-    for ring in ["-n 9 -k 11", "-n 1 -k 1000000001"] {
-      expect run_command("check {ring}") == CommandResult {
-        exit_code: 2,
-        stderr: "cuckoo: that ring has over a billion states, which is too many to try\n",
-      }
-    }
-  })
-}
-
-test "check takes 1 to 9 clocks, and says so" with scenarios {
-  with_tool(() => {
-    expect run_command("check --help").stdout.contains("in the ring (1 to 9)")
-    for clocks in ["0", "-1", "10", "10 -k 5", "1000001", "99999999999999999999"] {
-      expect run_command("check -n {clocks}") == refusal("--clocks must be 1 to 9")
-    }
-  })
-}
-
-fn screen(process: HostProcess) -> Text {
-  var pane = tui.Pane.new(80, 24, 0)
-  _ = pane.push(process.terminal_output().bytes)
-  pane.frame(0).text()
-}
-
-test "watch settles as settle does with that seed, and q quits" with scenarios {
-  with_tool(() => {
-    process = start_command("watch -n 5 --seed 1", has_terminal: true)
-    expect becomes_true(10s, () => screen(process).contains("Settled after 3 moves."))
-    process.type_text("q")
-    expect process.wait_for_exit(1s) == 0
-  })
-}
-
-test "settle and watch run the ring that all of their options ask for" with scenarios {
-  policy = each(Policy.all)
-  options = "--clocks 20 --values 50 --scheduler {policy.name} --seed 7"
-  var run = Simulation.new(Shape { clocks: 20, values: 50 }, policy, 7)
-  run.thin_to(1)
-  with_tool(() => {
-    chart = run_command("settle {options}").stdout
-    expect chart.starts_with("20 clocks with 50 values, {policy.name} scheduler, seed 7\n")
-    expect chart.ends_with("after {run.moves} moves.\n")
-
-    process = start_command("watch {options}", has_terminal: true)
-    expect becomes_true(10s, () => screen(process).contains("Settled after {run.moves} moves."))
-    expect screen(process).starts_with("20 clocks with 50 values, seed 7 ")
-    expect screen(process).contains(" {policy.name} scheduler")
-    process.type_text("q")
-    expect process.wait_for_exit(1s) == 0
-  })
-}
-
-test "Ctrl-C isn't a success" with scenarios {
-  with_tool(() => {
-    process = start_command("watch", has_terminal: true)
-    expect becomes_true(1s, () => screen(process).contains("12 clocks"))
-    process.type_text("\x03")
-    expect process.wait_for_exit(1s) == 130
-  })
-}
-
-test "watch says so if there's no terminal" with scenarios {
-  with_tool(() => {
-    result = run_command("watch")
-    expect result.exit_code == 1 and result.stderr.starts_with("cuckoo: can't use the terminal")
-  })
-}
-
-test "watch says so if its input is redirected" with scenarios {
-  input = each("", "q")
-  with_tool(() => {
-    process = start_command("watch", piped_input: input.bytes, has_terminal: true)
-    expect process.wait_for_exit(1s) == 1
-    expect screen(process).trim_end()
-      == "cuckoo: standard input must be a terminal (settle doesn't need one)"
-  })
-}
-
-test "watch blames its input just when that's all that's wrong" with scenarios {
-  (has_terminal, has_piped_output) = each((true, false), (true, true), (false, true))
-  with_tool(() => {
-    process = start_command(
-      "watch",
-      piped_input: "q".bytes,
-      has_piped_output: has_piped_output,
-      has_terminal: has_terminal,
-    )
-    expect process.wait_for_exit(1s) == 1
-    message = if has_terminal { screen(process) } else { process.stderr() }
-    expect message.contains("standard input must be a terminal") == not has_piped_output
-    expect message.contains("there's no terminal") == has_piped_output
-  })
-}
-
 test "a start sets the clocks, and the values keep their default" with scenarios {
   with_tool(() => {
     expect run_command("settle --start 0,2,0").stdout.starts_with("3 clocks with 4 values,")
@@ -240,24 +126,6 @@ test "giving settle the start that its seed draws changes nothing" with scenario
   })
 }
 
-test "watch opens paused on a start, and then scrambles as its seed always does" with scenarios {
-  var twin = Simulation.new(Shape { clocks: 3, values: 1_000_000 }, :random, 1)
-  twin.scramble()
-  with_tool(() => {
-    process = start_command("watch --start 7,2,7 -k 1000000 --seed 1", has_terminal: true)
-    expect becomes_true(1s, () => screen(process).contains("random scheduler, paused"))
-    expect not becomes_true(
-      3s,
-      () => not screen(process).contains("3 birds may sing, after 0 moves."),
-    )
-    expect screen(process).contains("clock 1 holds 7\n")
-    process.type_text("s")
-    expect becomes_true(1s, () => screen(process).contains("holds {twin.ring.counters[0]}\n"))
-    process.type_text("q")
-    expect process.wait_for_exit(1s) == 0
-  })
-}
-
 test "settle follows an order, and the scheduler carries on" with scenarios {
   expected = """
     4 clocks with 5 values, random scheduler, seed 1
@@ -279,18 +147,6 @@ test "settle follows an order, and the scheduler carries on" with scenarios {
 test "settle stops at one bird, though the order goes on" with scenarios {
   with_tool(() => {
     expect run_command("settle --start 0,2,0 --order 3,2,3,1").stdout.ends_with("after 1 move.\n")
-  })
-}
-
-test "watch follows an order" with scenarios {
-  with_tool(() => {
-    process =
-      start_command("watch --start 0,2,1,0 --order 1,4,3,2,1,4,3,2,1,4,3,2", has_terminal: true)
-    expect becomes_true(1s, () => screen(process).contains("given order, paused"))
-    process.type_text(" ")
-    expect becomes_true(10s, () => screen(process).contains("Settled after 13 moves."))
-    process.type_text("q")
-    expect process.wait_for_exit(1s) == 0
   })
 }
 
@@ -429,26 +285,6 @@ test "trace takes at most 100 clocks" with scenarios {
       == refusal("--start must have 1 to 100 counters")
     expect run_command("settle --start 0{",0".repeat(100)}").exit_code == 0
     expect run_command("trace --help").stdout.contains("in the ring (1 to 100)")
-  })
-}
-
-test "check's replay has an order only if there are moves" with scenarios {
-  with_tool(() => {
-    expect run_command("check -n 3").stdout
-      .ends_with(": cuckoo trace -k 4 --start 0,2,0 --order 1,2\n")
-    expect run_command("check -n 2").stdout.ends_with(": cuckoo trace -k 3 --start 0,0\n")
-    expect run_command("check -n 1 -k 1000").stdout.ends_with(": cuckoo trace -k 1000 --start 0\n")
-  })
-}
-
-test "check's replay settles in as many moves as it reports" with scenarios {
-  clocks = each(1..=5)
-  values = clocks + each(1, 3)
-  with_tool(() => {
-    report = run_command("check -n {clocks} -k {values}").stdout
-    moves = report.lines()[3].cut_text(" within ").1 else panic("there's no count of moves")
-    replay = report.lines()[6].cut_text(": cuckoo ").1 else panic("there's no replay")
-    expect run_command(replay).stdout.ends_with("\nOne bird has the bellows after {moves}\n")
   })
 }
 
@@ -910,21 +746,5 @@ test "settle charts no move of an order past the one that settles the ring" with
   with_tool(() => {
     expect run_command("settle --start 0,2,0 --order 3,2,3,1 --seed 1")
       == CommandResult { stdout: expected }
-  })
-}
-
-test "check reports on a ring whose every state is settled" with scenarios {
-  expected = """
-    2 clocks with 3 values: tried every move from all 9 states.
-      Some clock can always move.
-      No move lets more birds sing.
-      Every schedule reaches one bird within 0 moves.
-      The slowest start is [0, 0].
-      In all 9 states with one bird, the bellows passes to the next clock.
-      Replay the slowest: cuckoo trace -k 3 --start 0,0
-
-    """
-  with_tool(() => {
-    expect run_command("check -n 2") == CommandResult { stdout: expected }
   })
 }
