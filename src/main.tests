@@ -1,49 +1,11 @@
 // These tests run the real main on a simulated machine.
 import server/scenarios { CommandResult, run_command }
-import ./number_list { NumberList }
-import ./rule { Shape }
-import ./scheduler { Policy }
+import ./scheduler
 
 pub fn with_tool(scene: fn()) { scenarios.run(main, autostart: false, scene) }
 
 pub fn refusal(message: Str) -> CommandResult {
   CommandResult { exit_code: 2, stderr: "cuckoo: {message} (see --help)\n" }
-}
-
-test "settle charts the din" with scenarios {
-  expected = """
-    5 clocks with 6 values, random scheduler, seed 1
-
-              moves   may sing
-                  0          4  ♪♪♪♪
-                  2          2  ♪♪
-                  3          1  ♪
-
-    One bird has the bellows after 3 moves.
-
-    """
-  with_tool(() => {
-    expect run_command("settle -n 5 --seed 1") == CommandResult { stdout: expected }
-  })
-}
-
-test "a long bar is scaled, and the last bird still shows" with scenarios {
-  with_tool(() => {
-    lines =
-      run_command("settle -n 100 -k 4294967295 --seed 1").stdout.lines().map(line => copy line)
-    expect lines[3].ends_with(" 99  {"♪".repeat(40)}")
-    expect lines[4].ends_with(" 66  {"♪".repeat(27)}")
-    expect lines[lines.size - 3].ends_with(" 1  ♪")
-  })
-}
-
-test "the seed that's printed repeats the run" with scenarios {
-  with_tool(() => {
-    first = run_command("settle --scheduler rounds")
-    seed = first.stdout.lines()[0].words().last() else panic("there's no heading")
-    expect first.stdout.starts_with("12 clocks with 13 values, rounds scheduler, seed ")
-    expect run_command("settle --scheduler rounds --seed {seed}") == first
-  })
 }
 
 test "a ring needs a clock, and more values than clocks" with scenarios {
@@ -114,39 +76,6 @@ test "a start that's malformed, out of range or at odds with the options is refu
       == refusal("--clocks must be the number of counters in --start")
     expect run_command("{command} --start 0,2,0 -k 3")
       == refusal("--values must be more than --clocks, which --start sets to 3")
-  })
-}
-
-test "giving settle the start that its seed draws changes nothing" with scenarios {
-  drawn = Simulation.new(Shape { clocks: 30, values: 31 }, :random, 7).ring.counters
-  options = "--scheduler {each(Policy.all).name} --seed 7"
-  with_tool(() => {
-    expect run_command("settle --start {NumberList { items: drawn }} {options}")
-      == run_command("settle -n 30 {options}")
-  })
-}
-
-test "settle follows an order, and the scheduler carries on" with scenarios {
-  expected = """
-    4 clocks with 5 values, random scheduler, seed 1
-
-              moves   may sing
-                  0          4  ♪♪♪♪
-                 10          2  ♪♪
-                 13          1  ♪
-
-    One bird has the bellows after 13 moves.
-
-    """
-  with_tool(() => {
-    expect run_command("settle --start 0,2,1,0 --order 1,4,3,2,1,4,3,2,1,4,3,2 --seed 1")
-      == CommandResult { stdout: expected }
-  })
-}
-
-test "settle stops at one bird, though the order goes on" with scenarios {
-  with_tool(() => {
-    expect run_command("settle --start 0,2,0 --order 3,2,3,1").stdout.ends_with("after 1 move.\n")
   })
 }
 
@@ -476,7 +405,7 @@ test "only trace takes --moves, and its help gives the range" with scenarios {
 
 test "--moves gives just its rows, and changes no move and no other line" with scenarios {
   ring = each("-n 1", "-n 12", "--start 0,3,2,1,0", "--start 0,3,2,1,0 --order 1,5,4")
-  command = "trace {ring} --scheduler {each(Policy.all).name} --seed 7"
+  command = "trace {ring} --scheduler {each(scheduler.Policy.all).name} --seed 7"
   with_tool(() => {
     usual = run_command(command).stdout.lines().map(line => copy line)
     longest = run_command("{command} --moves 200").stdout.lines().map(line => copy line)
@@ -532,24 +461,6 @@ test "rounds skips no waiting bird" with scenarios {
   })
 }
 
-test "settle under rounds makes those moves too" with scenarios {
-  expected = """
-    5 clocks with 6 values, rounds scheduler, seed 151
-
-              moves   may sing
-                  0          4  ♪♪♪♪
-                 20          2  ♪♪
-                 23          1  ♪
-
-    One bird has the bellows after 23 moves.
-
-    """
-  with_tool(() => {
-    expect run_command("settle -n 5 --seed 151 --scheduler rounds")
-      == CommandResult { stdout: expected }
-  })
-}
-
 test "rounds goes on from the last clock of an order" with scenarios {
   expected = """
     6 clocks with 7 values, rounds scheduler, seed 1
@@ -591,14 +502,6 @@ test "--moves goes on after a scramble has settled" with scenarios {
   })
 }
 
-test "old seeds give the same runs under random and unfair" with scenarios {
-  (policy, moves) = each(("random", "2,124"), ("unfair", "19,515"))
-  with_tool(() => {
-    expect run_command("settle -n 200 --seed 151 --scheduler {policy}").stdout
-      .ends_with("after {moves} moves.\n")
-  })
-}
-
 test "a second order doesn't replace the first, nor one spelling the other" with scenarios {
   with_tool(() => {
     expect run_command("trace --start 0,2,0 --order 3 --order 2 --seed 1")
@@ -628,35 +531,6 @@ test "every command refuses any option twice, in any spelling, by its long name"
         }
       }
     }
-  })
-}
-
-// A ring that starts settled, so that a test of a large one needs no moves.
-fn quiet_start(clocks: Size) -> Text { "--start 0{",0".repeat(clocks - 1)}" }
-
-test "settle warns of a long run, and carries on" with scenarios {
-  with_tool(() => {
-    result = run_command("settle {quiet_start(100_000)} --scheduler rounds --seed 1")
-    expect result.stderr == "cuckoo: this may take about 5,000,000,000 moves\n"
-    expect result.exit_code == 0 and result.stdout.ends_with("after 0 moves.\n")
-  })
-}
-
-test "just a run of over 30,000 clocks under rounds or unfair is warned of" with scenarios {
-  policy = each(Policy.all)
-  (clocks, moves) = each((30_000, ""), (30_001, "450,030,000"), (30_002, "450,060,002"))
-  is_long = policy is not :random and clocks > 30_000
-  command = "settle {quiet_start(clocks)} --scheduler {policy.name}"
-  with_tool(() => {
-    result = run_command("{command} --order 1,2")
-    expect result.exit_code == 0 and result.stdout.ends_with("after 0 moves.\n")
-    expect result.stderr == if is_long { "cuckoo: this may take about {moves} moves\n" } else { "" }
-
-    // A run that's refused gets no warning.
-    expect run_command("{command} -n 5")
-      == refusal("--clocks must be the number of counters in --start")
-    expect run_command("{command} --order 2")
-      == CommandResult { exit_code: 2, stderr: "cuckoo: move 1 of --order: clock 2 may not sing\n" }
   })
 }
 
@@ -728,23 +602,6 @@ test "unfair keeps to one token while it lasts" with scenarios {
     """
   with_tool(() => {
     expect run_command("trace --start 0,1,1,2,2,2 --scheduler unfair --moves 6 --seed 1")
-      == CommandResult { stdout: expected }
-  })
-}
-
-test "settle charts no move of an order past the one that settles the ring" with scenarios {
-  expected = """
-    3 clocks with 4 values, random scheduler, seed 1
-
-              moves   may sing
-                  0          3  ♪♪♪
-                  1          1  ♪
-
-    One bird has the bellows after 1 move.
-
-    """
-  with_tool(() => {
-    expect run_command("settle --start 0,2,0 --order 3,2,3,1 --seed 1")
       == CommandResult { stdout: expected }
   })
 }
