@@ -1,16 +1,13 @@
+import ./helpers { scrambled_run }
 import ./model
 import ./scheduler { Policy }
-
-fn start(clocks: rule.Clocks, policy: Policy = :random) -> App {
-  App.new(Simulation.new(rule.Shape { clocks, values: clocks + 1 }, policy, 1))
-}
 
 fn App.wait(edit self, time: Duration) {
   for _ in 0..time.ms() / tick.ms() { @advance(@time + tick) }
 }
 
 test "a thousand clocks are seen to thin out, and settle within seconds" {
-  var app = start(1000, each(Policy.all))
+  var app = App.new(scrambled_run(1000, each(Policy.all)))
   app.wait(3s)
   expect app.run.recovered_after() is none
   app.wait(3s)
@@ -19,21 +16,21 @@ test "a thousand clocks are seen to thin out, and settle within seconds" {
 }
 
 test "the count of moves stops at the move that settled the ring" {
-  var app = start(100), twin = start(100).run
+  var app = App.new(scrambled_run(100)), twin = scrambled_run(100)
   app.wait(20s)
   twin.thin_to(1)
   expect app.run.recovered_after() == twin.moves and app.run.moves > twin.moves
 }
 
 test "a lone bird sings at the pace" {
-  var app = start(1)
+  var app = App.new(scrambled_run(1))
   for _ in 0..3 { app.speed_up() }
   app.wait(10s + tick)
   expect app.pace == 8 and app.run.moves == 80
 }
 
 test "the pace stays in its range" {
-  var app = start(12)
+  var app = App.new(scrambled_run(12))
   for _ in 0..30 { app.speed_up() }
   expect app.pace == max_pace
   for _ in 0..30 { app.slow_down() }
@@ -41,7 +38,7 @@ test "the pace stays in its range" {
 }
 
 test "a tick's work is limited, and the rest isn't owed" {
-  var app = start(2000, :rounds)
+  var app = App.new(scrambled_run(2000, :rounds))
   for _ in 0..30 { app.speed_up() }
   app.advance(tick)
   expect app.run.moves == max_moves_per_tick and app.songs_due <= 1.0
@@ -52,21 +49,21 @@ test "no speed makes more than 25 million moves a second" {
 }
 
 test "an hour's suspension counts as a second" {
-  var app = start(1)
+  var app = App.new(scrambled_run(1))
   app.advance(1h)
   app.advance(1h + tick)
   expect app.run.moves == 1
 }
 
 test "the din is sampled as often when ticks are late" {
-  var app = start(12)
+  var app = App.new(scrambled_run(12))
   tick_ms = each(40, 100, 160)
   for ms in tick_ms..=1600 by tick_ms { app.advance(Duration.from_ms(ms)) }
   expect app.din.size == 11
 }
 
 test "a step pauses, and nothing else moves until the pause ends" {
-  var app = start(12)
+  var app = App.new(scrambled_run(12))
   app.step()
   app.wait(1s)
   expect app.is_paused and app.run.moves == 1
@@ -76,16 +73,19 @@ test "a step pauses, and nothing else moves until the pause ends" {
 }
 
 test "old samples are dropped" {
-  var app = start(12)
+  var app = App.new(scrambled_run(12))
   for _ in 0..max_samples + 5 { app.step() }
   expect app.din.size == max_samples and app.din.last() == 1
 }
 
 type Action = wait | step | scramble | scramble_chosen | turn(i8) | next | previous | switch
-type FewClocks = Int where 1 <= it <= 8
+type UpTo8Clocks = Int where 1 <= it <= 8
 
-test "recovery is reported just when one bird may sing" (clocks: FewClocks, actions: List<Action>) {
-  var app = start(clocks)
+test "recovery is reported just when one bird may sing" (
+  clocks: UpTo8Clocks,
+  actions: List<Action>,
+) {
+  var app = App.new(scrambled_run(clocks))
   for action in actions {
     match action {
       :wait => app.wait(1s)
@@ -109,7 +109,7 @@ test "recovery is reported just when one bird may sing" (clocks: FewClocks, acti
 test "a given order isn't hurried, though the unfair scheduler will take over" {
   var counts = List<Int>()
   for policy in [Policy.random, :unfair] {
-    var run = start(30, policy).run
+    var run = scrambled_run(30, policy)
     expect run.follow(model.allowed_order(run.ring.counters, 31, List.filled(500, u8(0)))) is none
     var app = App.new(run)
     app.wait(3s)
@@ -120,7 +120,7 @@ test "a given order isn't hurried, though the unfair scheduler will take over" {
   expect counts[0] == counts[1]
 }
 
-type SomeClocks = Int where 1 <= it <= 16
+type UpTo16Clocks = Int where 1 <= it <= 16
 type Interruption = scramble | scramble_chosen | turn | tab_round
 type Stretch { moves: u8, then: Interruption }
 type Stretches = List<Stretch> where it.size <= 4
@@ -151,14 +151,14 @@ fn App.interrupt(edit self, interruption: Interruption) {
   }
 }
 
-fn start_rounds(clocks: SomeClocks, seed: u64, picks: [u8]) -> App {
-  var run = Simulation.new(rule.Shape { clocks, values: clocks + 1 }, :rounds, seed)
+fn start_rounds(clocks: UpTo16Clocks, seed: u64, picks: [u8]) -> App {
+  var run = scrambled_run(clocks, :rounds, seed)
   expect run.follow(model.allowed_order(run.ring.counters, clocks + 1, picks)) is none
   App.new(run)
 }
 
 test "rounds picks as the model does, after any order, scramble or tab" (
-  clocks: SomeClocks,
+  clocks: UpTo16Clocks,
   seed: u64,
   picks: List<u8>,
   stretches: Stretches,
@@ -178,7 +178,7 @@ test "rounds picks as the model does, after any order, scramble or tab" (
 }
 
 test "under rounds, no bird is picked twice while another waits" (
-  clocks: SomeClocks,
+  clocks: UpTo16Clocks,
   seed: u64,
   picks: List<u8>,
 ) {

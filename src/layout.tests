@@ -1,5 +1,5 @@
 type Side = Int where 0 <= it <= 100
-type SomeClocks = Int where 1 <= it <= 3000
+type UpTo3000Clocks = Int where 1 <= it <= 3000
 
 const house = Extent { columns: 8, rows: 3 }
 
@@ -37,7 +37,7 @@ test "placed clocks are on the screen, and share no cell" (
   }
 }
 
-test "a band has every clock once, in order" (clocks: SomeClocks, columns: Side, rows: Side) {
+test "a band has every clock once, in order" (clocks: UpTo3000Clocks, columns: Side, rows: Side) {
   cells = band(clocks, Extent { columns, rows })
   var covered = 0
   for cell in cells {

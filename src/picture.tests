@@ -2,8 +2,8 @@
 // model.
 import math { tau }
 import random
+import ./helpers { ring_of }
 import ./model
-import ./rule { Shape }
 
 data Glyph { at: Point, char: Char, style: Style }
 
@@ -26,7 +26,7 @@ fn paint(
   screen: Extent = ordinary,
 ) -> List<List<Glyph>> {
   var frame = Frame.new((screen.columns, screen.rows)), rows = List<List<Glyph>>()
-  draw(edit frame, Ring.new(Shape { clocks: counters.size, values }, counters), chosen, 0)
+  draw(edit frame, ring_of(counters, values), chosen, 0)
   for row, runs in frame.runs() {
     var glyphs = List<Glyph>()
     for run in runs + [tui.Run { text: " ".repeat(screen.columns) }] {

@@ -1,8 +1,5 @@
+import ./helpers { ring_of }
 import ./model
-
-fn ring_of(counters: List<u32>, values: rule.Values) -> Ring {
-  Ring.new(Shape { clocks: counters.size, values }, counters)
-}
 
 fn Ring.sing_clock(edit self, clock: u32) {
   @sing(@singers.find(clock) else panic("that clock may not sing"))

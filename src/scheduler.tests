@@ -1,11 +1,7 @@
-import ./rule { Shape }
-
-fn ring_of(counters: List<u32>) -> Ring {
-  Ring.new(Shape { clocks: counters.size, values: counters.size + 1 }, counters)
-}
+import ./helpers { ring_of }
 
 // Returns the clocks that sing, counted from 1.
-fn singers(policy: Policy, start: List<u32>, moves: Size) -> List<Size> {
+fn picks(policy: Policy, start: List<u32>, moves: Size) -> List<Size> {
   var ring = ring_of(start), clocks = List<Size>()
   var scheduler = Scheduler.new(policy, random.new(1), ring)
   for _ in 0..moves { clocks.push(scheduler.move_next(edit ring) + 1) }
@@ -24,12 +20,12 @@ test "random picks each singer about as often" {
 }
 
 test "rounds goes down the ring, even as the din thins" {
-  expect singers(:rounds, [0, 1, 2, 3, 4], 10) == [5, 4, 3, 2, 5, 4, 3, 5, 4, 5]
-  expect singers(:rounds, [0], 3) == [1, 1, 1]
+  expect picks(:rounds, [0, 1, 2, 3, 4], 10) == [5, 4, 3, 2, 5, 4, 3, 5, 4, 5]
+  expect picks(:rounds, [0], 3) == [1, 1, 1]
 }
 
 test "unfair keeps to one token" {
-  expect singers(:unfair, [0, 1, 1, 2, 2, 2], 6) == [4, 5, 6, 2, 3, 4]
+  expect picks(:unfair, [0, 1, 1, 2, 2, 2], 6) == [4, 5, 6, 2, 3, 4]
 }
 
 test "switching reaches each policy and comes back" {

@@ -1,15 +1,13 @@
+import ./helpers { number, scrambled_run }
 import ./model
-import ./rule { Shape }
 import ./scheduler { Policy }
 
-type SomeClocks = Int where 1 <= it <= 60
+type UpTo60Clocks = Int where 1 <= it <= 60
 
-fn number(word: Str) -> Int {
-  word.replace(",", "").to_int() else panic("that's no number")
-}
+fn columns(line: Str) -> List<Text> { line.words().map(word => word.replace(",", "")) }
 
-test "each row is the din after that many moves" (clocks: SomeClocks, policy: Policy, seed: u64) {
-  var run = Simulation.new(Shape { clocks, values: clocks + 1 }, policy, seed), lines = List<Text>()
+test "each row is the din after that many moves" (clocks: UpTo60Clocks, policy: Policy, seed: u64) {
+  var run = scrambled_run(clocks, policy, seed), lines = List<Text>()
 
   // The model counts the birds after each move of a twin.
   var twin = copy run
@@ -23,7 +21,7 @@ test "each row is the din after that many moves" (clocks: SomeClocks, policy: Po
 
   var due = 0
   for line in lines[1..lines.size - 2] {
-    [moves, singers, bar] = line.words().list() else panic("a row has three columns")
+    [moves, singers, bar] = columns(line) else panic("a row has three columns")
     expect number(moves) == due and number(singers) == dins[due]
     expect bar == "♪".repeat((dins[due] * min(dins[0], 40)).ceil_div(dins[0]))
     due = dins.find_where(din => 3 * din <= 2 * dins[due]) else dins.size
@@ -42,6 +40,6 @@ test "a row's numbers can be read back, however many digits they have" {
   moves = each(0, 999_999_999_999, Int.max_value())
   singers = 10.pow(each(0..=9))
   loudest = each(singers, 0xffff_fffe)
-  words = row(moves, singers, loudest).words().map(word => copy word)
+  words = columns(row(moves, singers, loudest))
   expect words.size == 3 and number(words[0]) == moves and number(words[1]) == singers
 }

@@ -1,13 +1,10 @@
+import ./helpers { scrambled_run }
 import ./model
 
-type FewClocks = Int where 1 <= it <= 40
+type UpTo40Clocks = Int where 1 <= it <= 40
 
-fn start(clocks: FewClocks, policy: Policy, seed: u64) -> Simulation {
-  Simulation.new(Shape { clocks, values: clocks + 1 }, policy, seed)
-}
-
-test "a step is one move that the model allows" (clocks: FewClocks, policy: Policy, seed: u64) {
-  var simulation = start(clocks, policy, seed)
+test "a step is one move that the model allows" (clocks: UpTo40Clocks, policy: Policy, seed: u64) {
+  var simulation = scrambled_run(clocks, policy, seed)
   for move in 1..=50 {
     before = copy simulation.ring.counters
     simulation.step()
@@ -18,8 +15,12 @@ test "a step is one move that the model allows" (clocks: FewClocks, policy: Poli
   }
 }
 
-test "every scramble settles, and then takes turns" (clocks: FewClocks, policy: Policy, seed: u64) {
-  var simulation = start(clocks, policy, seed)
+test "every scramble settles, and then takes turns" (
+  clocks: UpTo40Clocks,
+  policy: Policy,
+  seed: u64,
+) {
+  var simulation = scrambled_run(clocks, policy, seed)
   for _ in 0..3 {
     simulation.thin_to(1)
     recovery_moves = simulation.moves
@@ -36,7 +37,7 @@ test "every scramble settles, and then takes turns" (clocks: FewClocks, policy: 
 }
 
 test "a scramble that leaves one bird needs no moves to recover" {
-  var simulation = start(4, :random, 1)
+  var simulation = scrambled_run(4, :random, 1)
   simulation.thin_to(1)
   expect simulation.recovered_after() != 0
   simulation.set_counters([4, 4, 2, 2])
@@ -44,9 +45,9 @@ test "a scramble that leaves one bird needs no moves to recover" {
 }
 
 test "a seed gives the same scrambles under every policy" {
-  var one = start(20, :random, 7), other = start(20, :unfair, 7)
+  var one = scrambled_run(20, :random, 7), other = scrambled_run(20, :unfair, 7)
   first = copy one.ring.counters
-  expect other.ring.counters == first and start(20, :random, 8).ring.counters != first
+  expect other.ring.counters == first and scrambled_run(20, :random, 8).ring.counters != first
 
   one.thin_to(1)
   one.scramble()
@@ -55,7 +56,7 @@ test "a seed gives the same scrambles under every policy" {
 }
 
 test "scrambles reach every state of a small ring" {
-  var simulation = start(3, :random, 1), seen = Set<List<u32>>()
+  var simulation = scrambled_run(3, :random, 1), seen = Set<List<u32>>()
   for _ in 0..1000 {
     simulation.scramble()
     seen.add(simulation.ring.counters)
@@ -64,8 +65,8 @@ test "scrambles reach every state of a small ring" {
   expect seen.size == 4 * 4 * 4
 }
 
-test "scrambling one clock changes it and no other" (clocks: FewClocks, pick: u8, seed: u64) {
-  var simulation = start(clocks, :random, seed)
+test "scrambling one clock changes it and no other" (clocks: UpTo40Clocks, pick: u8, seed: u64) {
+  var simulation = scrambled_run(clocks, :random, seed)
   simulation.thin_to(1)
   before = copy simulation.ring.counters
   simulation.scramble_one(pick % clocks)
@@ -79,7 +80,7 @@ test "scrambling one clock changes it and no other" (clocks: FewClocks, pick: u8
 }
 
 test "a counter turns round in both directions" {
-  var simulation = start(3, :random, 1)
+  var simulation = scrambled_run(3, :random, 1)
   simulation.turn_counter(1, -Int(simulation.ring.counters[1]))
   simulation.turn_counter(1, -1)
   expect simulation.ring.counters[1] == 3
@@ -88,11 +89,11 @@ test "a counter turns round in both directions" {
 }
 
 test "the start that the seed drew gives the same moves" (
-  clocks: FewClocks,
+  clocks: UpTo40Clocks,
   policy: Policy,
   seed: u64,
 ) {
-  var drawn = start(clocks, policy, seed), given = start(clocks, policy, seed)
+  var drawn = scrambled_run(clocks, policy, seed), given = scrambled_run(clocks, policy, seed)
   given.set_counters(drawn.ring.counters)
   for _ in 0..50 {
     drawn.step()
@@ -102,12 +103,12 @@ test "the start that the seed drew gives the same moves" (
 }
 
 test "an order is followed, and then the ring recovers" (
-  clocks: FewClocks,
+  clocks: UpTo40Clocks,
   policy: Policy,
   seed: u64,
   picks: List<u8>,
 ) {
-  var run = start(clocks, policy, seed)
+  var run = scrambled_run(clocks, policy, seed)
   order = model.allowed_order(run.ring.counters, clocks + 1, picks)
   expect run.follow(order) is none
   for clock in order {
@@ -127,7 +128,7 @@ test "an order ends at the first move that the model forbids" (
   picks: List<u8>,
   guesses: List<u8>,
 ) {
-  var run = start(4, :random, seed), counters = copy run.ring.counters
+  var run = scrambled_run(4, :random, seed), counters = copy run.ring.counters
   order = model.allowed_order(counters, 5, picks) + guesses.map(guess => u32(guess % 4))
   forbidden = run.follow(order)
   for at, clock in order {

@@ -1,6 +1,6 @@
 import server/scenarios { CommandResult, run_command }
 import ./main { refusal, with_tool }
-import ./scheduler
+import ./scheduler { Policy }
 
 // The rows of a run.
 
@@ -257,7 +257,7 @@ test "unfair keeps to one token while it lasts" with scenarios {
 
 test "--moves gives just its rows, and changes no move and no other line" with scenarios {
   ring = each("-n 1", "-n 12", "--start 0,3,2,1,0", "--start 0,3,2,1,0 --order 1,5,4")
-  command = "trace {ring} --scheduler {each(scheduler.Policy.all).name} --seed 7"
+  command = "trace {ring} --scheduler {each(Policy.all).name} --seed 7"
   with_tool(() => {
     usual = run_command(command).stdout.lines().map(line => copy line)
     longest = run_command("{command} --moves 200").stdout.lines().map(line => copy line)

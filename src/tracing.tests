@@ -1,15 +1,12 @@
+import ./helpers { number, ring_of, scrambled_run }
 import ./model
-import ./rule { Shape }
+import ./rule
 import ./scheduler { Policy }
 
-fn number(word: Str) -> u32 {
-  u32(word.trim_suffix("♪").to_int() else panic("that's no number"))
-}
-
-type FewClocks = Int where 1 <= it <= 12
+type UpTo12Clocks = Int where 1 <= it <= 12
 
 test "a trace reads back as a run of the model" (
-  clocks: FewClocks,
+  clocks: UpTo12Clocks,
   policy: Policy,
   seed: u64,
   picks: List<u8>,
@@ -17,7 +14,7 @@ test "a trace reads back as a run of the model" (
 ) {
   last_move: Size? = each(none, some(Int(chosen_moves)))
   values = clocks + 1
-  var run = Simulation.new(Shape { clocks, values }, policy, seed), lines = List<Text>()
+  var run = scrambled_run(clocks, policy, seed), lines = List<Text>()
   var counters = copy run.ring.counters
   order = model.allowed_order(counters, values, picks)
   expect run.follow(order) is none
@@ -36,13 +33,13 @@ test "a trace reads back as a run of the model" (
     words = line.words().list()
     expect words[0] == "{move}" and not line.ends_with(" ")
     if move > 0 {
-      singer = number(words[1]) - 1
+      singer = u32(number(words[1]) - 1)
       expect model.singers(counters).has(singer)
         and (move > order.size or singer == order[move - 1])
       counters = model.after_move(counters, singer, values)
     }
 
-    expect words[2..].map(word => number(word)) == counters
+    expect words[2..].map(word => u32(number(word.trim_suffix("♪")))) == counters
     expect move != twin.moves or counters == twin.ring.counters
     singers = model.singers(counters)
     for clock, word in words[2..] { expect word.ends_with("♪") == singers.has(u32(clock)) }
@@ -50,7 +47,7 @@ test "a trace reads back as a run of the model" (
 }
 
 fn row_of(counters: List<u32>, values: rule.Values) -> Text {
-  row(12345, 1, Ring.new(Shape { clocks: counters.size, values }, counters))
+  row(12345, 1, ring_of(counters, values))
 }
 
 test "counters are as wide as the largest possible one, and rows have no commas" {

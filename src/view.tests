@@ -115,9 +115,9 @@ test "a lone bird sings at the speed that's set, however long each frame takes" 
 }
 
 type Side = Int where 0 <= it <= 90
-type SomeClocks = Int where 1 <= it <= 300
+type UpTo300Clocks = Int where 1 <= it <= 300
 
-test "any ring can be drawn at any size" (clocks: SomeClocks, columns: Side, rows: Side) {
+test "any ring can be drawn at any size" (clocks: UpTo300Clocks, columns: Side, rows: Side) {
   var terminal = open(clocks, columns, rows)
   screen = terminal.press("n")
   if columns >= 20 and rows >= 12 { expect screen.contains("♪") }
