@@ -1,17 +1,14 @@
 #!/usr/bin/env python3
 # A move takes the same work in a ring of any size, in `settle` and in `watch`. This counts the built
 # program's instructions under valgrind, so a busy or slow machine doesn't change the answer.
-import fcntl
 import os
-import pty
 import re
-import select
 import shutil
-import struct
 import subprocess
 import sys
-import termios
 import time
+
+from terminal import on_terminal, read_some
 
 # Rings of different sizes make a slightly different mix of moves. A search by halves would add more.
 TOLERANCE = 1.1
@@ -45,16 +42,16 @@ def settle_work(clocks, scheduler):
     return (total - startup) / moves
 
 
-def read_some(terminal, deadline):
+def read_before(terminal, deadline):
     assert time.monotonic() < deadline, "watch didn't get far enough in a minute"
-    return os.read(terminal, 1 << 16) if select.select([terminal], [], [], 0.1)[0] else b""
+    return read_some(terminal)
 
 
 def screen_when(terminal, is_ready):
     deadline = time.monotonic() + 60
     output = b""
     while True:
-        output += read_some(terminal, deadline)
+        output += read_before(terminal, deadline)
 
         # Only a whole screen has the last line. Ctrl-L asks for another.
         text = re.sub(r"(\x1b\[[0-9;?]*[A-Za-z]| )+", " ", output.decode(errors="replace"))
@@ -71,33 +68,22 @@ def screen_when(terminal, is_ready):
 # Runs at full pace until the lone bird has made a million moves. Drawing visits every clock, so
 # this counts only what's done for keys and ticks.
 def watch_work(clocks, scheduler):
-    ours, theirs = pty.openpty()
-    fcntl.ioctl(theirs, termios.TIOCSWINSZ, struct.pack("HHHH", 10, 100, 0, 0))
     options = f"--seed 1 --clocks {clocks} --values 4000000000 --scheduler {scheduler}"
     command = counted(f"watch {options}", "view.handle_events*")
-    child = subprocess.Popen(
-        command,
-        stdin=theirs,
-        stdout=theirs,
-        start_new_session=True,
-        env={"TERM": "xterm-256color", "LANG": "C.UTF-8"},
-    )
-    try:
+    with on_terminal(command, columns=100, rows=10) as (child, terminal):
         # With so many values, the first counter waits for the ring to settle, and then counts laps.
-        start = number(r"holds (\d+)", screen_when(ours, lambda _: True))
+        start = number(r"holds (\d+)", screen_when(terminal, lambda _: True))
         lone_moves = lambda screen: (number(r"holds (\d+)", screen) - start) * clocks
 
-        os.write(ours, b"+" * 20)
-        screen_when(ours, lambda screen: lone_moves(screen) >= 1_000_000)
-        os.write(ours, b" ")
-        screen = screen_when(ours, lambda screen: "paused" in screen)
-        os.write(ours, b"q")
+        os.write(terminal, b"+" * 20)
+        screen_when(terminal, lambda screen: lone_moves(screen) >= 1_000_000)
+        os.write(terminal, b" ")
+        screen = screen_when(terminal, lambda screen: "paused" in screen)
+        os.write(terminal, b"q")
         deadline = time.monotonic() + 60
         while child.poll() is None:
-            read_some(ours, deadline)
+            read_before(terminal, deadline)
         assert child.returncode == 0
-    finally:
-        child.kill()
 
     assert instructions() > 0, "view.handle_events was renamed or inlined, so nothing was counted"
     return instructions() / (number(r"Settled after ([\d,]+)", screen) + lone_moves(screen))
