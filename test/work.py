@@ -66,10 +66,10 @@ def screen_when(terminal, is_ready):
 
 
 # Runs at full pace until the lone bird has made a million moves. Drawing visits every clock, so
-# this counts only what's done for keys and ticks.
+# this counts only what's done for ticks, which make all of these moves.
 def watch_work(clocks, scheduler):
     options = f"--seed 1 --clocks {clocks} --values 4000000000 --scheduler {scheduler}"
-    command = counted(f"watch {options}", "view.handle_events*")
+    command = counted(f"watch {options}", "app.App.advance*")
     with on_terminal(command, columns=100, rows=10) as (child, terminal):
         # With so many values, the first counter waits for the ring to settle, and then counts laps.
         start = number(r"holds (\d+)", screen_when(terminal, lambda _: True))
@@ -85,7 +85,7 @@ def watch_work(clocks, scheduler):
             read_before(terminal, deadline)
         assert child.returncode == 0
 
-    assert instructions() > 0, "view.handle_events was renamed or inlined, so nothing was counted"
+    assert instructions() > 0, "App.advance was renamed or inlined, so nothing was counted"
     return instructions() / (number(r"Settled after ([\d,]+)", screen) + lone_moves(screen))
 
 
