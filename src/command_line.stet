@@ -1,10 +1,11 @@
 // The commands' options, and the checks that they agree. A comment on a field is its help.
 import cli
+import ./given_order
 import ./number_list { NumberList }
 import ./rule { Clocks, Shape, Values }
 import ./scheduler { Policy }
-import ./schedules
 import ./simulation { Simulation }
+import ./worst_case
 
 // In a larger ring, the keys would have to wait for each scramble.
 pub const max_run_clocks = 1_000_000
@@ -96,16 +97,16 @@ pub fn RunOptions.shape(self, given_clocks: RunClocks?, max_clocks: RunClocks) -
 }
 
 // The clocks of `--order`, counted from 0.
-pub fn RunOptions.singers(self) -> List<u32> {
+pub fn RunOptions.order_from_zero(self) -> List<u32> {
   order = @order else return []
   order.items.map(clock => clock - 1)
 }
 
 pub spec fn RunOptions.is_allowed(self, values: Values) -> Bool {
-  @start is not some(start) or schedules.is_allowed(start.items, @singers(), values)
+  @start is not some(start) or given_order.is_allowed(start.items, @order_from_zero(), values)
 }
 
 // The run began at the given start, if there's one, and has the whole order.
 pub spec fn RunOptions.is_obeyed_by(self, run: Simulation) -> Bool {
-  (@start is not some(start) or run.history[0] == start.items) and run.order == @singers()
+  (@start is not some(start) or run.history[0] == start.items) and run.order == @order_from_zero()
 }

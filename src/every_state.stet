@@ -1,12 +1,11 @@
 // Confirms recovery on a small ring, by trying every move from every state. That covers every
 // scheduler, fair or not.
+import ./given_order
 import ./numbering { is_state, number_of, state_at }
 import ./recovery { moves_left }
 import ./rule { Shape, Values }
-import ./schedules {
-  after_move, after_order, can_take, keeps_din_up, settles_at_end, slowest_takes,
-}
 import ./tokens { din, is_entitled }
+import ./worst_case { can_take, slowest_takes }
 
 part every_state_proof
 
@@ -40,18 +39,18 @@ pub spec fn is_true_of(report: Report, clocks: Int, values: Values) -> Bool {
 
 spec fn has_true_replay(report: Report, values: Values) -> Bool {
   report.slowest_order.size == report.most_moves
-    and settles_at_end(report.slowest_start, report.slowest_order, values)
+    and given_order.settles_at_end(report.slowest_start, report.slowest_order, values)
 }
 
 // A run that's given the report's start and order settles in exactly as many moves as it reports.
 pub proof fn replay_is_exact(report: Report, values: Values, states: [List<u32>], moves: Int) {
   require has_true_replay(report, values)
   require tokens.settled_after(states, moves), states[0] == report.slowest_start
-  require schedules.keeps_to(states, report.slowest_order, values)
+  require given_order.keeps_to(states, report.slowest_order, values)
   claim moves == report.most_moves
 
   spec sooner = min(moves, report.most_moves)
-  prove states[sooner] == after_order(states[0], report.slowest_order[..sooner], values)
+  prove states[sooner] == given_order.after_order(states[0], report.slowest_order[..sooner], values)
 }
 
 spec fn settled_below(end: Int, clocks: Int, values: Values) -> Int {
@@ -124,7 +123,7 @@ fn try_all_under(clocks: Size, values: Values, turn: fn(Bool, u32, u32, Values) 
 
     moves = search.most_moves(state, turn)
     proof numbering.state_has_number(search.counters, values)
-    proof schedules.settled_takes_none(search.counters, values, moves)
+    proof worst_case.settled_takes_none(search.counters, values, moves)
     proof bound_widens(state, clocks, values, report.most_moves, moves)
     if moves == 0 { report.settled_states += 1 }
     if moves > report.most_moves {
@@ -279,7 +278,7 @@ fn Search.settle_slowly(
   claim if is_real {
     succeeds
       and slowest_takes(old @counters, old @values, result.size)
-      and settles_at_end(old @counters, result, old @values)
+      and given_order.settles_at_end(old @counters, result, old @values)
   }
 
   var order = List<u32>(), state = start
@@ -290,15 +289,15 @@ fn Search.settle_slowly(
       @can_visit(state, turn)
         and @is_between_visits()
         and slowest_takes(@counters, @values, moves - done)
-        and @counters == after_order(old @counters, order, @values)
-        and keeps_din_up(old @counters, order, @values)
+        and @counters == given_order.after_order(old @counters, order, @values)
+        and given_order.keeps_din_up(old @counters, order, @values)
     }
 
     clock = @move_slowly(edit state, moves - done, turn) else panic("a count comes from a move")
     order.push(clock)
   }
 
-  proof schedules.settled_takes_none(@counters, @values, 0)
+  proof worst_case.settled_takes_none(@counters, @values, 0)
   order
 }
 
@@ -319,7 +318,7 @@ fn Search.move_slowly(
     succeeds
       and result is some(clock)
       and is_entitled(old @counters, clock)
-      and @counters == after_move(old @counters, clock, @values)
+      and @counters == given_order.after_move(old @counters, clock, @values)
       and slowest_takes(@counters, @values, moves - 1)
       and @can_visit(state, turn)
       and @is_between_visits()
@@ -338,8 +337,8 @@ fn Search.move_slowly(
     @counters[clock] = counter
     proof what_a_move_does(start, @counters, clock, @values)
     left = @most_moves(after, turn)
-    proof schedules.slowest_is_limit(@counters, @values, left, moves - 1)
-    proof schedules.slowest_is_limit(@counters, @values, left, moves)
+    proof worst_case.slowest_is_limit(@counters, @values, left, moves - 1)
+    proof worst_case.slowest_is_limit(@counters, @values, left, moves)
     if left == moves - 1 {
       state = after
       return u32(clock)
@@ -356,8 +355,8 @@ inline fn Search.turn_of(self, clock: Size, turn: fn(Bool, u32, u32, Values) -> 
       and tokens.is_ring(@counters, @values)
       and clock < @counters.size {
     match result {
-      some(counter) =>
-        is_entitled(@counters, clock) and counter == after_move(@counters, clock, @values)[clock]
+      some(counter) => is_entitled(@counters, clock)
+        and counter == given_order.after_move(@counters, clock, @values)[clock]
       none => not is_entitled(@counters, clock)
     }
   }

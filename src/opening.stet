@@ -36,7 +36,7 @@ pub fn Opening.new(
 
   // allow(slow-guard): it reads the start just once.
   if options.start is some(start) { run.set_counters(start.items) }
-  forbidden = run.follow(options.singers())
+  forbidden = run.follow(options.order_from_zero())
   Opening { run, seed, forbidden }
 }
 

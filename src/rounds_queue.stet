@@ -1,16 +1,16 @@
 // The birds that are waiting, in the order that `rounds` takes them: down the ring, and then from
 // the top again. A move can only wake or silence the next clock up, whose turn is the furthest off.
-// So only the ends of the line ever change, and nothing has to search the ring.
+// So only the ends of the queue ever change, and nothing has to search the ring.
 must only panic explicitly
 
 import ./ring { Ring }
+import ./rounds_rule { is_next, steps_down }
 import ./rule
 import ./tokens { din, is_entitled, is_move, successor }
-import ./turns { is_next, steps_down }
 
-// The line starts at `birds[front]` and runs backward, wrapping round the list. It has as many
+// The queue starts at `birds[front]` and runs backward, wrapping round the list. It has as many
 // birds as the ring has singers. The din never grows, so there's always room.
-pub type Rota {
+pub type RoundsQueue {
   birds: List<u32>,
   front: Size,
 
@@ -21,7 +21,7 @@ pub type Rota {
   claim @counters.is_empty() or (@front < @birds.size and din(@counters) <= @birds.size)
   claim @counters.is_empty() or is_lined_up(@birds, @front, @counters, @last)
 
-// The line has just the clocks that may sing, in order of how far they are below `last`.
+// The queue has just the clocks that may sing, in order of how far they are below `last`.
 spec fn is_lined_up(birds: [u32], front: Int, counters: [u32], last: Int?) -> Bool {
   opaque
   size = din(counters)
@@ -57,22 +57,22 @@ spec fn place_of(at: Int, front: Int, room: Int) -> Int {
   if at <= front { front - at } else { front - at + room }
 }
 
-pub fn Rota.empty() -> Rota {
-  Rota { birds: [], front: 0, counters: proof_only([]), last: proof_only(none) }
+pub fn RoundsQueue.empty() -> RoundsQueue {
+  RoundsQueue { birds: [], front: 0, counters: proof_only([]), last: proof_only(none) }
 }
 
 // Lines up the birds that may sing, starting with those below `last`.
-pub fn Rota.new(ring: Ring, last: Size?) -> Rota {
+pub fn RoundsQueue.new(ring: Ring, last: Size?) -> RoundsQueue {
   proved require if last is some(singer) { singer < ring.shape.clocks }
   claim result.counters == ring.counters and result.last == last
 
   birds = ring.singers.sorted()
   lower = if last is some(singer) { birds.partition_point(clock => clock < singer) } else { 0 }
   front = (if lower > 0 { lower } else { birds.size }) - 1
-  Rota { birds, front, counters: proof_only(ring.counters), last: proof_only(last) }
+  RoundsQueue { birds, front, counters: proof_only(ring.counters), last: proof_only(last) }
 }
 
-pub fn Rota.first(self) -> Size {
+pub fn RoundsQueue.first(self) -> Size {
   proved require not @counters.is_empty()
   claim is_next(@counters, @last, result)
 
@@ -80,7 +80,7 @@ pub fn Rota.first(self) -> Size {
 }
 
 // Takes the ring as it is after the first bird has sung.
-pub inline fn Rota.advance(edit self, ring: Ring, singer: Size) {
+pub inline fn RoundsQueue.advance(edit self, ring: Ring, singer: Size) {
   proved require is_next(@counters, @last, singer)
   proved require tokens.is_ring(@counters, ring.shape.values)
   proved require is_move(@counters, ring.counters, singer, ring.shape.values)
@@ -108,7 +108,7 @@ pub inline fn Rota.advance(edit self, ring: Ring, singer: Size) {
   @last = proof_only(singer)
 }
 
-// Returns where this place in the line is kept.
+// Returns where this place in the queue is kept.
 fn index_of(place: Size, front: Size, room: Size) -> Int {
   if place <= front { front - place } else { front - place + room }
 }
