@@ -3,7 +3,7 @@
 must only panic explicitly
 
 import ./rule
-import ./simulation { Simulation, Turn }
+import ./simulation { Simulation, Adjustment }
 
 pub const tick = 40ms
 
@@ -26,7 +26,7 @@ const longest_tick = 1s
 const sample_period = 160ms
 const max_samples = 1000  // more than a terminal has columns
 
-pub type Scramble = every_clock | chosen_clock | by_hand(Turn)
+pub type Scramble = every_clock | chosen_clock | by_hand(Adjustment)
 
 pub type App {
   pub readonly run: Simulation,
@@ -111,7 +111,7 @@ pub fn App.scramble(edit self, how: Scramble) {
   match how {
     :every_clock => @run.scramble()
     :chosen_clock => @run.scramble_one(@chosen)
-    :by_hand(amount) => @run.turn_counter(@chosen, amount)
+    :by_hand(amount) => @run.adjust_counter(@chosen, amount)
   }
 
   @start_recovery()

@@ -78,7 +78,7 @@ test "old samples are dropped" {
   expect app.din.size == max_samples and app.din.last() == 1
 }
 
-type Action = wait | step | scramble | scramble_chosen | turn(i8) | next | previous | switch
+type Action = wait | step | scramble | scramble_chosen | adjust(i8) | next | previous | switch
 type UpTo8Clocks = Int where 1 <= it <= 8
 
 test "recovery is reported just when one bird may sing" (
@@ -95,7 +95,7 @@ test "recovery is reported just when one bird may sing" (
       }
       :scramble => app.scramble(:every_clock)
       :scramble_chosen => app.scramble(:chosen_clock)
-      :turn(amount) => app.scramble(:by_hand(amount))
+      :adjust(amount) => app.scramble(:by_hand(amount))
       :next => app.choose_next()
       :previous => app.choose_previous()
       :switch => app.switch_scheduler()
@@ -121,7 +121,7 @@ test "a given order isn't hurried, though the unfair scheduler will take over" {
 }
 
 type UpTo16Clocks = Int where 1 <= it <= 16
-type Interruption = scramble | scramble_chosen | turn | tab_round
+type Interruption = scramble | scramble_chosen | adjust | tab_round
 type Stretch { moves: u8, then: Interruption }
 type Stretches = List<Stretch> where it.size <= 4
 
@@ -141,7 +141,7 @@ fn App.interrupt(edit self, interruption: Interruption) {
   match interruption {
     :scramble => @scramble(:every_clock)
     :scramble_chosen => @scramble(:chosen_clock)
-    :turn => @scramble(:by_hand(1))
+    :adjust => @scramble(:by_hand(1))
 
     // The other schedulers each make a move on the way back to this one.
     :tab_round => for _ in Policy.all {

@@ -101,8 +101,12 @@ type Search {
   claim every clock in 0..@place_values.size { @place_values[clock] == @values.power(clock) }
 
 // Takes the rule as a parameter, so that tests can show that each flaw would be found.
-fn try_all_under(clocks: Size, values: Values, turn: fn(Bool, u32, u32, Values) -> u32?) -> Report {
-  spec is_real = 1 <= clocks < values and is_dijkstra(turn, values)
+fn try_all_under(
+  clocks: Size,
+  values: Values,
+  clock_rule: fn(Bool, u32, u32, Values) -> u32?,
+) -> Report {
+  spec is_real = 1 <= clocks < values and is_dijkstra(clock_rule, values)
   claim if values.power(clocks) > max_states {
     fails TooManyStates
   } else if is_real {
@@ -121,7 +125,7 @@ fn try_all_under(clocks: Size, values: Values, turn: fn(Bool, u32, u32, Values) 
         and slowest_state == number_of(report.slowest_start, values)
     }
 
-    moves = search.most_moves(state, turn)
+    moves = search.most_moves(state, clock_rule)
     proof numbering.state_has_number(search.counters, values)
     proof worst_case.settled_takes_none(search.counters, values, moves)
     proof bound_widens(state, clocks, values, report.most_moves, moves)
@@ -136,7 +140,7 @@ fn try_all_under(clocks: Size, values: Values, turn: fn(Bool, u32, u32, Values) 
   }
 
   search.counters = report.slowest_start
-  report.slowest_order = search.settle_slowly(slowest_state, turn)
+  report.slowest_order = search.settle_slowly(slowest_state, clock_rule)
   proof every_state_is_covered(report, clocks, values)
   report
 }
@@ -190,22 +194,22 @@ fn Search.go_to_next_state(edit self) {
 inline fn Search.most_moves(
   edit self,
   state: Size,
-  turn: fn(Bool, u32, u32, Values) -> u32?,
+  clock_rule: fn(Bool, u32, u32, Values) -> u32?,
 ) -> Size {
   claim if succeeds { @is_back_at(old self) }
-  claim if (old self).can_visit(state, turn) {
+  claim if (old self).can_visit(state, clock_rule) {
     succeeds and @adds_counts_to(old self) and slowest_takes(@counters, @values, result)
   }
 
   proof numbering.state_has_number(@counters, @values)
-  if @marks[state] == unvisited { @visit(state, turn) }
+  if @marks[state] == unvisited { @visit(state, clock_rule) }
   if @marks[state] == on_path { fail @broken(:endless) }
   @marks[state] - first_count
 }
 
 // Tries each move from the current state, follows it until the ring settles, and marks the state.
-fn Search.visit(edit self, state: Size, turn: fn(Bool, u32, u32, Values) -> u32?) {
-  spec is_real = (old self).can_visit(state, turn)
+fn Search.visit(edit self, state: Size, clock_rule: fn(Bool, u32, u32, Values) -> u32?) {
+  spec is_real = (old self).can_visit(state, clock_rule)
   claim if succeeds { @is_back_at(old self) }
   claim if is_real {
     succeeds and @adds_counts_to(old self) and @marks[state] >= first_count
@@ -220,7 +224,7 @@ fn Search.visit(edit self, state: Size, turn: fn(Bool, u32, u32, Values) -> u32?
   for clock in 0..clocks {
     invariant if is_real { singers == tokens.din_below(start, clock) }
 
-    singers += Int(@turn_of(clock, turn) is not none)
+    singers += Int(@new_counter(clock, clock_rule) is not none)
   }
 
   if singers == 0 { fail @broken(:silent) }
@@ -238,16 +242,16 @@ fn Search.visit(edit self, state: Size, turn: fn(Bool, u32, u32, Values) -> u32?
         }
     }
 
-    counter = @turn_of(clock, turn) else continue
+    counter = @new_counter(clock, clock_rule) else continue
     before = @counters[clock]
     next = rule.next_clock(clock, clocks)
-    could_next_sing = @turn_of(next, turn) is not none
+    could_next_sing = @new_counter(next, clock_rule) is not none
 
     // Only this clock and the next can see the change.
     @counters[clock] = counter
     proof what_a_move_does(start, @counters, clock, @values)
-    can_next_sing = @turn_of(next, turn) is not none
-    sings_again = next != clock and @turn_of(clock, turn) is not none
+    can_next_sing = @new_counter(next, clock_rule) is not none
+    sings_again = next != clock and @new_counter(clock, clock_rule) is not none
     is_louder = sings_again and can_next_sing and not could_next_sing
     is_in_turn = can_next_sing and not sings_again
     if is_louder or (singers == 1 and not is_in_turn) {
@@ -257,7 +261,7 @@ fn Search.visit(edit self, state: Size, turn: fn(Bool, u32, u32, Values) -> u32?
 
     if singers > 1 {
       after = state + (Int(counter) - before) * @place_values[clock]
-      moves = 1 + @most_moves(after, turn)
+      moves = 1 + @most_moves(after, clock_rule)
       proof first_moves_widen(start, @values, clock, most, moves)
       most = max(most, moves)
     }
@@ -272,9 +276,9 @@ fn Search.visit(edit self, state: Size, turn: fn(Bool, u32, u32, Values) -> u32?
 fn Search.settle_slowly(
   edit self,
   start: Size,
-  turn: fn(Bool, u32, u32, Values) -> u32?,
+  clock_rule: fn(Bool, u32, u32, Values) -> u32?,
 ) -> List<u32> {
-  spec is_real = (old self).can_visit(start, turn) and (old self).is_between_visits()
+  spec is_real = (old self).can_visit(start, clock_rule) and (old self).is_between_visits()
   claim if is_real {
     succeeds
       and slowest_takes(old @counters, old @values, result.size)
@@ -282,18 +286,19 @@ fn Search.settle_slowly(
   }
 
   var order = List<u32>(), state = start
-  moves = @most_moves(start, turn)
+  moves = @most_moves(start, clock_rule)
   for done in 0..moves {
     invariant order.size == done and @values == old @values
     invariant if is_real {
-      @can_visit(state, turn)
+      @can_visit(state, clock_rule)
         and @is_between_visits()
         and slowest_takes(@counters, @values, moves - done)
         and @counters == given_order.after_order(old @counters, order, @values)
         and given_order.keeps_din_up(old @counters, order, @values)
     }
 
-    clock = @move_slowly(edit state, moves - done, turn) else panic("a count comes from a move")
+    clock =
+      @move_slowly(edit state, moves - done, clock_rule) else panic("a count comes from a move")
     order.push(clock)
   }
 
@@ -307,9 +312,9 @@ fn Search.move_slowly(
   edit self,
   edit state: Size,
   moves: Size,
-  turn: fn(Bool, u32, u32, Values) -> u32?,
+  clock_rule: fn(Bool, u32, u32, Values) -> u32?,
 ) -> u32? {
-  spec is_real = (old self).can_visit(old state, turn)
+  spec is_real = (old self).can_visit(old state, clock_rule)
     and (old self).is_between_visits()
     and moves >= 1
     and slowest_takes(old @counters, old @values, moves)
@@ -320,7 +325,7 @@ fn Search.move_slowly(
       and is_entitled(old @counters, clock)
       and @counters == given_order.after_move(old @counters, clock, @values)
       and slowest_takes(@counters, @values, moves - 1)
-      and @can_visit(state, turn)
+      and @can_visit(state, clock_rule)
       and @is_between_visits()
   }
 
@@ -331,12 +336,12 @@ fn Search.move_slowly(
       @is_between_visits() and first_moves_end_within(start, @values, clock, moves - 1)
     }
 
-    counter = @turn_of(clock, turn) else continue
+    counter = @new_counter(clock, clock_rule) else continue
     before = @counters[clock]
     after = state + (Int(counter) - before) * @place_values[clock]
     @counters[clock] = counter
     proof what_a_move_does(start, @counters, clock, @values)
-    left = @most_moves(after, turn)
+    left = @most_moves(after, clock_rule)
     proof worst_case.slowest_is_limit(@counters, @values, left, moves - 1)
     proof worst_case.slowest_is_limit(@counters, @values, left, moves)
     if left == moves - 1 {
@@ -350,8 +355,12 @@ fn Search.move_slowly(
   none
 }
 
-inline fn Search.turn_of(self, clock: Size, turn: fn(Bool, u32, u32, Values) -> u32?) -> u32? {
-  claim if is_dijkstra(turn, @values)
+inline fn Search.new_counter(
+  self,
+  clock: Size,
+  clock_rule: fn(Bool, u32, u32, Values) -> u32?,
+) -> u32? {
+  claim if is_dijkstra(clock_rule, @values)
       and tokens.is_ring(@counters, @values)
       and clock < @counters.size {
     match result {
@@ -362,7 +371,7 @@ inline fn Search.turn_of(self, clock: Size, turn: fn(Bool, u32, u32, Values) -> 
   }
 
   predecessor = @counters[rule.previous_clock(clock, @counters.size)]
-  turn(clock == 0, @counters[clock], predecessor, @values)
+  clock_rule(clock == 0, @counters[clock], predecessor, @values)
 }
 
 fn Search.broken(self, flaw: Flaw) -> BrokenRule { BrokenRule { flaw, counters: @counters } }

@@ -4,12 +4,12 @@ part of every_state
 import ./given_order
 
 // Tests give the search broken rules too, so its claims are about the calls that pass this one.
-spec fn is_dijkstra(turn: fn(Bool, u32, u32, Values) -> u32?, values: Values) -> Bool {
+spec fn is_dijkstra(clock_rule: fn(Bool, u32, u32, Values) -> u32?, values: Values) -> Bool {
   every own in 0..values {
     every predecessor in 0..values {
-      turn(true, u32(own), u32(predecessor), values)
+      clock_rule(true, u32(own), u32(predecessor), values)
           == (if own == predecessor { some(u32((own + 1) % values)) } else { none })
-        and turn(false, u32(own), u32(predecessor), values)
+        and clock_rule(false, u32(own), u32(predecessor), values)
           == (if own != predecessor { some(u32(predecessor)) } else { none })
     }
   }
@@ -41,8 +41,8 @@ spec fn Search.is_past_path(self) -> Bool {
   }
 }
 
-spec fn Search.can_visit(self, state: Int, turn: fn(Bool, u32, u32, Values) -> u32?) -> Bool {
-  is_dijkstra(turn, @values)
+spec fn Search.can_visit(self, state: Int, clock_rule: fn(Bool, u32, u32, Values) -> u32?) -> Bool {
+  is_dijkstra(clock_rule, @values)
     and tokens.is_ring(@counters, @values)
     and state == @number()
     and @has_right_counts()

@@ -12,8 +12,8 @@ import ./scheduler { Policy, Scheduler }
 import ./tokens
 import ./worst_case
 
-// How far to turn a counter. This can take any counter to any value.
-pub type Turn = Int where -0xffff_ffff < it < 0xffff_ffff
+// How far to adjust a counter by hand. This can take any counter to any value.
+pub type Adjustment = Int where -0xffff_ffff < it < 0xffff_ffff
 
 // A move of an order that the rule doesn't allow. Both numbers count from 1, as the user does.
 pub data ForbiddenMove { move: Int, clock: Int }
@@ -130,11 +130,11 @@ pub fn Simulation.scramble_one(edit self, clock: Size) {
     (@ring.counters[other] != (old @ring.counters)[other]) == (other == clock)
   }
 
-  @turn_counter(clock, 1 + @scrambler.below(@ring.shape.values - 1))
+  @adjust_counter(clock, 1 + @scrambler.below(@ring.shape.values - 1))
 }
 
-// Turns one clock's counter forward or back by hand, which counts as a scramble.
-pub fn Simulation.turn_counter(edit self, clock: Size, amount: Turn) {
+// Adjusts one clock's counter up or down by hand, which counts as a scramble.
+pub fn Simulation.adjust_counter(edit self, clock: Size, amount: Adjustment) {
   require clock < @ring.shape.clocks
   claim @ring.counters[clock]
     == ((old @ring.counters)[clock] + amount).floor_mod(@ring.shape.values)

@@ -79,12 +79,12 @@ test "scrambling one clock changes it and no other" (clocks: UpTo40Clocks, pick:
   expect simulation.ring.singers == model.singers(after) and simulation.moves == 0
 }
 
-test "a counter turns round in both directions" {
+test "an adjusted counter wraps round in both directions" {
   var simulation = scrambled_run(3, :random, 1)
-  simulation.turn_counter(1, -Int(simulation.ring.counters[1]))
-  simulation.turn_counter(1, -1)
+  simulation.adjust_counter(1, -Int(simulation.ring.counters[1]))
+  simulation.adjust_counter(1, -1)
   expect simulation.ring.counters[1] == 3
-  simulation.turn_counter(1, 1)
+  simulation.adjust_counter(1, 1)
   expect simulation.ring.counters[1] == 0
 }
 
