@@ -16,6 +16,10 @@ pub spec fn moves_left(counters: [u32], values: Int) -> Int {
 }
 
 // From any state and under any schedule, `most_moves` moves leave exactly one bird.
+//
+// This is the argument's conclusion about the rule itself, so nothing calls it. `Simulation` claims
+// the same bound of the runs that this program makes, and gets it from the same two lemmas, a move
+// at a time: `moves_left_is_bounded` and `stays_on_time`.
 pub proof fn every_run_settles(states: [List<u32>], movers: [Int], values: Int) {
   require states.size == movers.size + 1, is_ring(states[0], values)
   require every at in 0..movers.size { is_move(states[at], states[at + 1], movers[at], values) }

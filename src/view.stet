@@ -4,6 +4,7 @@ import extra/tui { Style }
 import ./app { App }
 import ./captions { Room }
 import ./picture
+import ./recovery
 import ./rule { Shape }
 import ./scheduler { Policy }
 import ./tokens
@@ -81,7 +82,13 @@ fn status_room(shape: Shape, width: Size) -> Room {
   captions.room_for(longest, chosen_text(last_clock, shape.values - 1), width)
 }
 
-fn longest_recovery(shape: Shape) -> Int { 3 * shape.clocks * (shape.clocks - 1) / 2 }
+// No ring takes more moves to settle. recovery.stet has the argument, but its `most_moves` is only
+// for proofs, so this works the number out for the screen.
+fn longest_recovery(shape: Shape) -> Int {
+  claim result == recovery.most_moves(shape.clocks)
+
+  3 * shape.clocks * (shape.clocks - 1) / 2
+}
 
 fn show_din(din: [Size], clocks: Size) {
   ui.row(gap: 1, () => {
