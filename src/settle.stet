@@ -6,7 +6,7 @@ import ./tokens
 
 const bar_width = 40
 const moves_width = 15
-const min_singers_width = 11
+const singers_width = 11  // room for a million birds, and a gap before them
 
 // Prints a row each time that the din has fallen by a third, so a large ring needs few more rows
 // than a small one.
@@ -19,7 +19,7 @@ pub fn chart(edit run: Simulation, print: fn(Str)) {
   claim (old run.history).is_prefix_of(run.history) and run.order == old run.order
 
   loudest = run.ring.singers.size
-  print("moves".pad_start(moves_width) + "may sing".pad_start(singers_width(loudest)))
+  print("moves".pad_start(moves_width) + "may sing".pad_start(singers_width))
   print(row(run.moves, run.ring.singers.size, loudest))
   while not run.ring.is_settled() {
     decreases run.ring.singers.size
@@ -36,9 +36,6 @@ pub fn chart(edit run: Simulation, print: fn(Str)) {
 fn row(moves: Int, singers: Size, loudest: Size) -> Text {
   notes = if loudest <= bar_width { singers } else { (singers * bar_width).ceil_div(loudest) }
   moves_column = moves.with_commas().pad_start(moves_width)
-  singers_column = singers.with_commas().pad_start(singers_width(loudest))
+  singers_column = singers.with_commas().pad_start(singers_width)
   "{moves_column}{singers_column}  {"♪".repeat(notes)}"
 }
-
-// The din never grows, so this leaves a space before the number in every row.
-fn singers_width(loudest: Size) -> Size { max(min_singers_width, loudest.with_commas().size + 1) }

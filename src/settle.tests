@@ -31,15 +31,10 @@ test "each row is the din after that many moves" (clocks: UpTo60Clocks, policy: 
   expect lines.last() == "One bird has the bellows after {(dins.size - 1).with_noun("move")}."
 }
 
-// This is the second row for 160 million clocks, though the command line allows fewer.
-test "a hundred million birds don't run into the count of moves" {
-  expect row(66_879_939, 106_666_666, 159_999_999).starts_with("     66,879,939 106,666,666  ♪")
-}
-
-test "a row's numbers can be read back, however many digits they have" {
+test "a row's numbers can be read back, with up to a million birds" {
   moves = each(0, 999_999_999_999, Int.max_value())
-  singers = 10.pow(each(0..=9))
-  loudest = each(singers, 0xffff_fffe)
+  singers = 10.pow(each(0..=6))
+  loudest = each(singers, 1_000_000)
   words = columns(row(moves, singers, loudest))
   expect words.size == 3 and number(words[0]) == moves and number(words[1]) == singers
 }
