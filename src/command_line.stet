@@ -5,7 +5,6 @@ import ./number_list { NumberList }
 import ./rule { Clocks, Shape, Values }
 import ./scheduler { Policy }
 import ./simulation { Simulation }
-import ./worst_case
 
 // In a larger ring, the keys would have to wait for each scramble.
 pub const max_run_clocks = 1_000_000

@@ -1,6 +1,6 @@
 // Confirms recovery on a small ring, by trying every move from every state. That covers every
 // scheduler, fair or not.
-import ./given_order
+import ./given_order { after_move, after_order, keeps_din_up, keeps_to, settles_at_end }
 import ./numbering { is_state, number_of, state_at }
 import ./recovery { moves_left }
 import ./rule { Shape, Values }
@@ -39,18 +39,18 @@ pub spec fn is_true_of(report: Report, clocks: Int, values: Values) -> Bool {
 
 spec fn has_true_replay(report: Report, values: Values) -> Bool {
   report.slowest_order.size == report.most_moves
-    and given_order.settles_at_end(report.slowest_start, report.slowest_order, values)
+    and settles_at_end(report.slowest_start, report.slowest_order, values)
 }
 
 // A run that's given the report's start and order settles in exactly as many moves as it reports.
 pub proof fn replay_is_exact(report: Report, values: Values, states: [List<u32>], moves: Int) {
   require has_true_replay(report, values)
   require tokens.settled_after(states, moves), states[0] == report.slowest_start
-  require given_order.keeps_to(states, report.slowest_order, values)
+  require keeps_to(states, report.slowest_order, values)
   claim moves == report.most_moves
 
   spec sooner = min(moves, report.most_moves)
-  prove states[sooner] == given_order.after_order(states[0], report.slowest_order[..sooner], values)
+  prove states[sooner] == after_order(states[0], report.slowest_order[..sooner], values)
 }
 
 spec fn settled_below(end: Int, clocks: Int, values: Values) -> Int {
@@ -282,7 +282,7 @@ fn Search.settle_slowly(
   claim if is_real {
     succeeds
       and slowest_takes(old @counters, old @values, result.size)
-      and given_order.settles_at_end(old @counters, result, old @values)
+      and settles_at_end(old @counters, result, old @values)
   }
 
   var order = List<u32>(), state = start
@@ -293,8 +293,8 @@ fn Search.settle_slowly(
       @can_visit(state, clock_rule)
         and @is_between_visits()
         and slowest_takes(@counters, @values, moves - done)
-        and @counters == given_order.after_order(old @counters, order, @values)
-        and given_order.keeps_din_up(old @counters, order, @values)
+        and @counters == after_order(old @counters, order, @values)
+        and keeps_din_up(old @counters, order, @values)
     }
 
     clock =
@@ -323,7 +323,7 @@ fn Search.move_slowly(
     succeeds
       and result is some(clock)
       and is_entitled(old @counters, clock)
-      and @counters == given_order.after_move(old @counters, clock, @values)
+      and @counters == after_move(old @counters, clock, @values)
       and slowest_takes(@counters, @values, moves - 1)
       and @can_visit(state, clock_rule)
       and @is_between_visits()
@@ -364,8 +364,8 @@ inline fn Search.new_counter(
       and tokens.is_ring(@counters, @values)
       and clock < @counters.size {
     match result {
-      some(counter) => is_entitled(@counters, clock)
-        and counter == given_order.after_move(@counters, clock, @values)[clock]
+      some(counter) =>
+        is_entitled(@counters, clock) and counter == after_move(@counters, clock, @values)[clock]
       none => not is_entitled(@counters, clock)
     }
   }

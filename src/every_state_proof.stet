@@ -1,8 +1,6 @@
 // What the search knows as it goes. This is only for proofs.
 part of every_state
 
-import ./given_order
-
 // Tests give the search broken rules too, so its claims are about the calls that pass this one.
 spec fn is_dijkstra(clock_rule: fn(Bool, u32, u32, Values) -> u32?, values: Values) -> Bool {
   every own in 0..values {
@@ -63,7 +61,7 @@ proof fn what_a_move_does(before: [u32], after: [u32], clock: Int, values: Value
   spec is_move = tokens.is_ring(before, values) and tokens.is_move(before, after, clock, values)
   spec next = tokens.successor(clock, before.size)
   claim if is_move {
-    after == given_order.after_move(before, clock, values)
+    after == after_move(before, clock, values)
       and number_of(after, values)
         == number_of(before, values) + (after[clock] - before[clock]) * values.power(clock)
       and tokens.is_ring(after, values)
@@ -86,15 +84,13 @@ proof fn what_a_move_does(before: [u32], after: [u32], clock: Int, values: Value
 // No schedule that starts with a clock below `end` takes more than `most` moves.
 spec fn first_moves_end_within(start: [u32], values: Values, end: Int, most: Int) -> Bool {
   every clock in 0..end {
-    if is_entitled(start, clock) {
-      not can_take(given_order.after_move(start, clock, values), values, most)
-    }
+    if is_entitled(start, clock) { not can_take(after_move(start, clock, values), values, most) }
   }
 }
 
 proof fn first_moves_widen(start: [u32], values: Values, clock: Int, most: Int, moves: Int) {
   spec is_known = first_moves_end_within(start, values, clock, most)
-    and not can_take(given_order.after_move(start, clock, values), values, moves)
+    and not can_take(after_move(start, clock, values), values, moves)
   claim if is_known {
     first_moves_end_within(start, values, clock + 1, max(most, moves))
   }
@@ -102,16 +98,11 @@ proof fn first_moves_widen(start: [u32], values: Values, clock: Int, most: Int, 
   if is_known {
     prove every done in 0..=clock {
       if is_entitled(start, done) {
-        not can_take(given_order.after_move(start, done, values), values, max(most, moves))
+        not can_take(after_move(start, done, values), values, max(most, moves))
       }
     } by {
       spec known = if done == clock { moves } else { most }
-      worst_case.can_take_fewer(
-        given_order.after_move(start, done, values),
-        values,
-        known,
-        max(most, moves),
-      )
+      worst_case.can_take_fewer(after_move(start, done, values), values, known, max(most, moves))
     }
   }
 }
@@ -156,7 +147,7 @@ proof fn every_state_is_covered(report: Report, clocks: Int, values: Values) {
   spec is_known = report.states == values.power(clocks)
     and is_true_below(report, report.states, clocks, values)
     and slowest_takes(report.slowest_start, values, report.slowest_order.size)
-    and given_order.settles_at_end(report.slowest_start, report.slowest_order, values)
+    and settles_at_end(report.slowest_start, report.slowest_order, values)
   claim if is_known { is_true_of(report, clocks, values) }
 
   if is_known {

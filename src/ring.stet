@@ -2,10 +2,9 @@
 // move, so that nothing has to search the ring.
 must only panic explicitly
 
-import ./given_order
+import ./given_order { after_order, is_allowed }
 import ./rule { Shape }
 import ./tokens { din, is_entitled, is_move, is_ring, successor }
-import ./worst_case
 
 pub type Ring {
   pub readonly shape: Shape,
@@ -81,13 +80,12 @@ pub fn Ring.slot_of(self, clock: Size) -> Size {
 // Makes the order's moves up to the first forbidden one, and returns how many it made.
 pub fn Ring.play(edit self, order: [u32]) -> Size {
   claim @shape == old @shape
-  claim result <= order.size
-    and given_order.is_allowed(old @counters, order[..result], @shape.values)
-  claim @counters == given_order.after_order(old @counters, order[..result], @shape.values)
+  claim result <= order.size and is_allowed(old @counters, order[..result], @shape.values)
+  claim @counters == after_order(old @counters, order[..result], @shape.values)
   claim if result < order.size { not is_entitled(@counters, order[result]) }
 
   for at, clock in order {
-    invariant @counters == given_order.after_order(old @counters, order[..at], @shape.values)
+    invariant @counters == after_order(old @counters, order[..at], @shape.values)
 
     if clock >= @shape.clocks or not @may_sing(clock) { return at }
     @sing(@slot_of(clock))

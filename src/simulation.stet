@@ -3,14 +3,13 @@
 must only panic explicitly
 
 import random
-import ./given_order
+import ./given_order { after_order, is_allowed, keeps_to }
 import ./recovery { is_on_time, most_moves }
 import ./ring { Ring }
 import ./rounds_rule { goes_round, last_before }
 import ./rule { Shape, Values }
 import ./scheduler { Policy, Scheduler }
 import ./tokens
-import ./worst_case
 
 // How far to adjust a counter by hand. This can take any counter to any value.
 pub type Adjustment = Int where -0xffff_ffff < it < 0xffff_ffff
@@ -45,7 +44,7 @@ pub type Simulation {
   claim tokens.is_noisy_for(@history, @noisy_moves)
 
   // The rule allows the whole order, and the first moves were the order's.
-  claim given_order.keeps_to(@history, @order, @ring.shape.values)
+  claim keeps_to(@history, @order, @ring.shape.values)
 
   // A switch of scheduler drops the order.
   claim 0 <= @switched_at <= @moves and (@switched_at == 0 or @order.is_empty())
@@ -81,10 +80,7 @@ spec fn is_ready_to_pick(
   opaque
   states.size == sang.size + 1
     and if sang.size < order.size {
-      scheduler.is_ready(
-        given_order.after_order(states[0], order, values),
-        Int(order[order.size - 1]),
-      )
+      scheduler.is_ready(after_order(states[0], order, values), Int(order[order.size - 1]))
     } else {
       scheduler.is_ready(states[sang.size], last_before(sang, switched_at, sang.size))
     }
@@ -173,14 +169,14 @@ fn Simulation.start_from(edit self, take ring: Ring) {
 pub fn Simulation.follow(edit self, order: [u32]) -> ForbiddenMove? {
   require @moves == 0
   claim @history == old @history and @order.is_prefix_of(order)
-  claim (result is none) == given_order.is_allowed(@ring.counters, order, @ring.shape.values)
+  claim (result is none) == is_allowed(@ring.counters, order, @ring.shape.values)
   claim match result {
     none => @order == order
     some(forbidden) => @order.size < order.size
       and forbidden.move == @order.size + 1
       and forbidden.clock == order[@order.size] + 1
       and not tokens.is_entitled(
-        given_order.after_order(@ring.counters, @order, @ring.shape.values),
+        after_order(@ring.counters, @order, @ring.shape.values),
         forbidden.clock - 1,
       )
   }
