@@ -233,6 +233,8 @@ pub inline fn Simulation.step(edit self) -> ignorable Size {
 // Moves the clock that the order names, or else the scheduler's pick. Returns the clock that sang.
 inline fn Simulation.move(edit self, named: u32?) -> ignorable Size {
   proved require named == @order.get(@moves)
+  claim @moves == old @moves + 1 and @order == old @order
+  claim @history == old @history + [@ring.counters]
 
   was_noisy = not @ring.is_settled()
   clock = match named {
@@ -272,9 +274,9 @@ pub fn Simulation.thin_to(edit self, singers: Size) {
     @step()
   }
 
-  // The loop above could make every move, but each would ask about the order and the policy, and
-  // either question costs up to a tenth more. These arms are the same on purpose: each gets its own
-  // copy of the loop, from which the compiler drops the other policies.
+  // `step` could make every move, but asking each time about the order or the policy makes a move
+  // up to a third dearer. So these arms are the same on purpose: each gets its own copy of the
+  // loop, from which the compiler drops both questions.
   match @scheduler.policy {
     :random => @thin_by_scheduler(singers)
     :rounds => @thin_by_scheduler(singers)
@@ -284,6 +286,10 @@ pub fn Simulation.thin_to(edit self, singers: Size) {
 
 inline fn Simulation.thin_by_scheduler(edit self, singers: Size) {
   proved require singers >= 1, @ring.singers.size <= singers or not @is_following_order()
+  claim @ring.singers.size <= singers
+  claim (old @history).is_prefix_of(@history) and @order == old @order
+  claim every at in old @moves..@moves { tokens.din(@history[at]) > singers }
+  claim terminates
 
   while @ring.singers.size > singers {
     decreases most_moves(@ring.shape.clocks) - @moves
