@@ -86,7 +86,6 @@ pub inline fn RoundsQueue.advance(edit self, ring: Ring, singer: Size) {
   proved require is_move(@counters, ring.counters, singer, ring.shape.values)
   claim @counters == ring.counters and @last == singer
 
-  proof tokens.din_after_move(@counters, ring.counters, singer, ring.shape.values)
   next = rule.next_clock(singer, ring.shape.clocks)
   @front = index_of(1, @front, @birds.size)
   if ring.may_sing(next) {
@@ -179,6 +178,7 @@ proof fn stays_lined_up(
     }
   }
 
+  // No bird that's still waiting has left the queue.
   prove every clock in 0..clocks {
     if is_entitled(after, clock) and clock != next {
       any at in 0..room {

@@ -293,7 +293,6 @@ inline fn Simulation.thin_by_scheduler(edit self, singers: Size) {
 
   while @ring.singers.size > singers {
     decreases most_moves(@ring.shape.clocks) - @moves
-    invariant (old @history).is_prefix_of(@history) and @order == old @order
     invariant every at in old @moves..@moves { tokens.din(@history[at]) > singers }
 
     @move(none)
