@@ -137,7 +137,7 @@ exits with 2. Before that, `trace` prints the rows that lead up to it, as far as
 the others show nothing.
 
 A malformed list, a number out of range or options that disagree also exit with 2, and name the option.
-So does an option that's given twice, even with the same value.
+So does giving an option a value twice, even the same one.
 
 ## What's proved and what's only tested
 
